@@ -1,0 +1,27 @@
+# Notes
+
+## Open questions
+SPEC.md is a brief, so these were decided here. Each says what the program does today.
+
+- **Is "eight days on" eight nights or seven?** Eight. The contract's end is the last night that
+  the cycle can claim. A camp whose workers fly out before the last night can send 7/7 for 8/6.
+- **What is a cleaning day?** Each room has a number of them, from 0 to 30, which follow the last
+  night of every stay. A room can't be closed on chosen dates, other than by a booking.
+- **May a day worker sleep in a quiet wing?** No. Quiet wings are kept for night workers, who are
+  offered nothing else. A worker who rotates onto nights has to be sent as a night worker.
+- **What is the longest fit, if rooms take different times to clean?** The one that lets the worker
+  stay the longest and still leave time to clean. Among rooms with the same cleaning time, that's
+  the one whose first clash is the latest.
+- **Are there cycles with several legs, such as 5/2/4/3?** No. A cycle has one run of days on and
+  one of days off.
+- **Who may call?** Only a terminal with a token, since the sender of a datagram can be forged and
+  a roster says where someone sleeps. Every terminal may do everything.
+
+## Rules that must always hold
+1. A room is called free only if no night of the stay or its cleaning time overlaps another
+   occupant's. A room that is free isn't passed over.
+2. A reported clash is the earliest one, and no room fits for longer than the one that's offered.
+3. An exception for one trip never shifts the rest of a repeating roster.
+4. Nobody arrives to find their room taken or uncleaned, whatever was booked or changed since.
+5. A night worker is only ever put in a quiet wing.
+6. A change that was confirmed is never lost, and a datagram that arrives twice is acted on once.
