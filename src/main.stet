@@ -1,0 +1,71 @@
+// roster --listen HOST:PORT [--data DIR]
+//
+// A UDP server that finds a mining camp room whose other occupants will be away. README.md
+// describes the protocol.
+import cli
+import error
+import net
+import serving
+import system
+import tasks
+import server/saved_state
+import ./state { database }
+import ./talk
+
+// This is the most that UDP can carry, so no request is dropped for its size.
+const max_datagram_size = 65_535
+
+// Further datagrams wait in the socket's buffer, and the system drops them when that's full.
+const max_requests_at_once = 256
+
+data Options is cli.Cli {
+  listen: net.Address,  // where terminals send their requests
+  data: cli.File?,      // the folder that holds the camp's rooms (data by default)
+}
+
+data Datagram { sender: net.Peer, bytes: List<u8> }
+
+// A shutdown only interrupts this wait, so requests that have begun are still answered.
+fn next_datagram(socket: net.Socket) -> tasks.Next<Datagram> {
+  var bytes = List<u8>()
+  received = tasks.cancel_when(
+    () => Udp.receive(socket, edit bytes, max_datagram_size),
+    () => { _ = Signal.wait_for_term() },
+  )
+  match received {
+    :ok(_, sender) => :ok(Datagram { sender, bytes })
+    :refused | :timed_out => :not_yet
+    :canceled => :done
+    :closed | :malformed => fail error.other("the socket failed")
+  }
+}
+
+fn serve(socket: net.Socket) {
+  tasks.workers<Datagram>(
+    max_tasks: max_requests_at_once,
+    limits: tasks.request_limits,
+    () => next_datagram(socket),
+    datagram => {
+      reply = talk.reply_to(datagram.bytes) else return
+
+      // If the reply is lost, the terminal sends its request again.
+      _ = Udp.reply(socket, datagram.sender, reply)
+    },
+  )
+}
+
+// The exit code is 2 for a bad setting, 3 if the data is in use, 4 if it's damaged, and 1 for any
+// other failure.
+fn main() {
+  system.private_file_modes()
+  options = cli.read<Options>("roster")
+  data: Path = options.data?.path() else "data"
+  _serving = serving.begin()
+  with saved_state.Store = database.open_in(data, saved_state.Options {}) {
+    database.upkeep().run(() => {
+      socket = net.listen_udp(options.listen.host, options.listen.port)
+      Console.line("listening on {options.listen}")
+      serve(socket)
+    })
+  }
+}
