@@ -1,4 +1,4 @@
-// roster --listen HOST:PORT [--data DIR]
+// TOKENS=NAME:TOKEN,… roster --listen HOST:PORT [--data DIR]
 //
 // A UDP server that finds a mining camp room whose other occupants will be away. README.md
 // describes the protocol.
@@ -8,6 +8,7 @@ import net
 import serving
 import system
 import tasks
+import server/config
 import server/saved_state
 import ./state { database }
 import ./talk
@@ -40,13 +41,13 @@ fn next_datagram(socket: net.Socket) -> tasks.Next<Datagram> {
   }
 }
 
-fn serve(socket: net.Socket) {
+fn serve(socket: net.Socket, tokens: config.Tokens) {
   tasks.workers<Datagram>(
     max_tasks: max_requests_at_once,
     limits: tasks.request_limits,
     () => next_datagram(socket),
     datagram => {
-      reply = talk.reply_to(datagram.bytes) else return
+      reply = talk.reply_to(datagram.bytes, tokens) else return
 
       // If the reply is lost, the terminal sends its request again.
       _ = Udp.reply(socket, datagram.sender, reply)
@@ -60,12 +61,13 @@ fn main() {
   system.private_file_modes()
   options = cli.read<Options>("roster")
   data: Path = options.data?.path() else "data"
+  tokens = config.tokens_from_env("TOKENS")
   _serving = serving.begin()
   with saved_state.Store = database.open_in(data, saved_state.Options {}) {
     database.upkeep().run(() => {
       socket = net.listen_udp(options.listen.host, options.listen.port)
       Console.line("listening on {options.listen}")
-      serve(socket)
+      serve(socket, tokens)
     })
   }
 }

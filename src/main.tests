@@ -6,8 +6,11 @@ import server/scenarios {
 
 with scenarios
 
+fn token_of(terminal: Str) -> Text { "{terminal}-0123456789abcdef" }
+
 fn with_server(scenario: fn()) {
-  scenarios.run(main, settings: ["--listen", "127.0.0.1:8090"], scenario)
+  tokens = "TOKENS=desk:{token_of("desk")},gate:{token_of("gate")},weak:short"
+  scenarios.run(main, settings: ["--listen", "127.0.0.1:8090", tokens], scenario)
 }
 
 // Sends one datagram from the named socket. Returns the reply, which is empty if there wasn't one.
@@ -16,27 +19,36 @@ fn send(socket: Str, datagram: Str) -> Text {
   write_bytes(socket, datagram, 10s).bytes().utf8_lossy().trim_end()
 }
 
+fn ask(terminal: Str, request: Str) -> Text { send(terminal, "{token_of(terminal)} {request}") }
+
 test "a reply begins with its request's id" {
   with_server(() => {
-    expect send("desk", "r1 ROOM room=A1 wing=quiet cleaning=1\n") == "r1 OK"
-    expect send("desk", "r2 ROOM room=A1 wing=loud cleaning=1") == "r2 ERR bad wing"
-    expect send("desk", "r3 HELLO") == "r3 ERR unknown_command"
+    expect ask("desk", "r1 ROOM room=A1 wing=quiet cleaning=1\n") == "r1 OK"
+    expect ask("desk", "r2 ROOM room=A1 wing=loud cleaning=1") == "r2 ERR bad wing"
+    expect ask("desk", "r3 HELLO") == "r3 ERR unknown_command"
   })
 }
 
-test "a datagram that isn't a request gets no reply" {
+test "a datagram without a terminal's token and an id gets no reply" {
   with_server(() => {
-    for datagram in ["hello", "<> ROOM"] { expect send("stranger", datagram) == "" }
+    request = "ROOM room=A1 wing=quiet cleaning=1"
+    for datagram in ["hello", "r1 {request}", "short r1 {request}", "{token_of("desk")}"] {
+      expect send("stranger", datagram) == ""
+    }
+
+    expect ask("stranger", "r1 {request}") == ""
+    expect ask("desk", "<> {request}") == ""
+    expect ask("gate", "r1 {request}") == "r1 OK"
   })
 }
 
 test "a shutdown answers a write that has begun" {
   with_server(() => {
-    expect send("desk", "r1 ROOM room=A1 wing=quiet cleaning=1") == "r1 OK"
+    expect ask("desk", "r1 ROOM room=A1 wing=quiet cleaning=1") == "r1 OK"
     since = checkpoint()
     set_disk_fault(:slow(1s))
     (reply, _) = tasks.all(
-      () => send("desk", "r2 ROOM room=A2 wing=quiet cleaning=1"),
+      () => ask("desk", "r2 ROOM room=A2 wing=quiet cleaning=1"),
       () => {
         wait(100ms)
         send_sigterm()

@@ -1,5 +1,7 @@
 // Answers one datagram. A command gets its reply only once it's safely on disk.
 import error
+import server/auth
+import server/config
 import server/rules
 import ./commands
 import ./names { Name }
@@ -7,11 +9,22 @@ import ./protocol
 import ./refusal { Refusal }
 import ./state { database }
 
-// Returns none for a datagram that isn't a request, which gets no reply.
-pub fn reply_to(datagram: [u8]) -> Text? {
-  (id_word, body) = datagram.cut(' ')
+// Nothing slows down guesses, so a token that's short enough to guess is never accepted.
+const min_token_size = 16
+
+// A datagram is `TOKEN ID BODY`. Returns none unless it has a terminal's token and an id. Its
+// sender may be forged, so any reply to a stranger could be aimed at someone else.
+pub fn reply_to(datagram: [u8], tokens: config.Tokens) -> Text? {
+  (token, rest) = datagram.cut(' ')
+  _ = try terminal_with(try token.utf8(), tokens)
+  (id_word, body) = (try rest).cut(' ')
   id = try Name.of(try id_word.utf8())
   "{id} {answer(try body)}\n"
+}
+
+fn terminal_with(token: Str, tokens: config.Tokens) -> Text? {
+  if token.size < min_token_size { return none }
+  (try auth.verify_token_text(token, tokens)).subject
 }
 
 fn answer(body: [u8]) -> Text {
