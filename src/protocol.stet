@@ -1,8 +1,9 @@
 // Parses a request. README.md describes the protocol.
+import ./clash { CleaningDays }
 import ./fields { Fields }
 import ./names { Name }
 import ./refusal { Refusal }
-import ./room { CleaningDays, Wing }
+import ./room { Wing }
 
 // A command changes the camp.
 pub type Command = set_up_room(room: Name, wing: Wing, cleaning: CleaningDays)

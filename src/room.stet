@@ -1,10 +1,8 @@
 // One room, and the rules for changing it. Other modules can't write its fields.
 import server/store
+import ./clash { CleaningDays }
 
 pub type Wing = ordinary | quiet
-
-// How many days a room stays empty after the last night of a stay.
-pub type CleaningDays = Int where 0 <= it <= 30
 
 pub type Room { pub readonly wing: Wing, pub readonly cleaning: CleaningDays }
 

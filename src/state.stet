@@ -1,9 +1,10 @@
 // The saved data.
 import server/saved_state
 import server/store
+import ./clash { CleaningDays }
 import ./names { Name }
 import ./refusal { Refusal }
-import ./room { CleaningDays, Room, Wing }
+import ./room { Room, Wing }
 
 const max_rooms = 10_000
 
