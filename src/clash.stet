@@ -1,5 +1,6 @@
 // When two workers would need the same room at once.
-import ./roster { Day, Roster }
+import ./dates { Day }
+import ./roster { Roster }
 
 // How many days a room stays empty after the last night of a stay.
 pub type CleaningDays = Int where 0 <= it <= 30

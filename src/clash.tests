@@ -1,4 +1,3 @@
-import time
 import ./model { Sample, SmallCleaning }
 import ./roster { Contract, DaysOff, DaysOn }
 
@@ -25,7 +24,7 @@ test "the cleaning after a contract's last night counts" {
 
 test "the first and last dates of the calendar can be booked" {
   for date in ["0000-01-01", "9999-12-31"] {
-    day = time.Date.parse(date)?.day_number() else panic("it's a date")
+    day = dates.parse(date) else panic("it's a date")
     one_night = cycle(366, 366, start: day, end: day)
     expect first_clash(one_night, one_night, cleaning: 30) == day
   }

@@ -4,6 +4,8 @@ import ./state { State }
 
 pub fn run(edit state: State, command: Command) {
   match command {
-    :set_up_room(room, wing, cleaning) => state.set_up_room(room, wing, cleaning)
+    :set_up_room(name, wing, cleaning) => state.set_up_room(name, wing, cleaning)
+    :book(name, occupant) => state.change_room(name, room => room.book(occupant))
+    :cancel(name, worker) => state.change_room(name, room => { _ = room.cancel(worker) })
   }
 }

@@ -57,3 +57,19 @@ test "a shutdown answers a write that has begun" {
     expect reply == "r2 OK" and since.exit_codes() == [0]
   })
 }
+
+test "when two terminals book the same nights at once, only one succeeds" {
+  with_server(() => {
+    expect ask("desk", "r1 ROOM room=A1 wing=ordinary cleaning=1") == "r1 OK"
+    stay = "shift=day cycle=8/6 start=2027-03-01 end=2027-12-31"
+    replies = simulate(only: [], () => {
+      tasks.map(
+        ["desk", "gate"],
+        terminal => ask(terminal, "r2 BOOK room=A1 worker={terminal} {stay}"),
+      )
+    })
+
+    expect replies == ["r2 OK", "r2 ERR clash date=2027-03-01 with=desk"]
+      or replies == ["r2 ERR clash date=2027-03-01 with=gate", "r2 OK"]
+  })
+}

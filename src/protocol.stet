@@ -1,12 +1,17 @@
 // Parses a request. README.md describes the protocol.
 import ./clash { CleaningDays }
+import ./dates
 import ./fields { Fields }
 import ./names { Name }
 import ./refusal { Refusal }
-import ./room { Wing }
+import ./room { Occupant, Shift, Wing }
+import ./roster { Contract, DaysOff, DaysOn, Roster }
 
 // A command changes the camp.
-pub type Command = set_up_room(room: Name, wing: Wing, cleaning: CleaningDays)
+pub type Command =
+  | set_up_room(room: Name, wing: Wing, cleaning: CleaningDays)
+  | book(room: Name, occupant: Occupant)
+  | cancel(room: Name, worker: Name)
 
 pub fn parse(text: [u8]) -> Command {
   words = text.utf8_lossy().words().map(word => Text(word))
@@ -24,6 +29,29 @@ fn read_request(verb: Str, edit fields: Fields) -> Command {
       fields.required("wing", text => Wing.from_name(text)),
       fields.required("cleaning", text => CleaningDays.of(try text.parse_digits(10))),
     )
+    "BOOK" => :book(fields.name("room"), Occupant {
+      worker: fields.name("worker"),
+      shift: read_shift(edit fields),
+      roster: read_roster(edit fields),
+    })
+    "CANCEL" => :cancel(fields.name("room"), fields.name("worker"))
     else => fail Refusal.unknown_command
   }
+}
+
+fn read_shift(edit fields: Fields) -> Shift {
+  fields.required("shift", text => Shift.from_name(text))
+}
+
+fn read_roster(edit fields: Fields) -> Roster {
+  (on, off) = fields.required("cycle", parse_cycle)
+  start = fields.required("start", dates.parse)
+  contract = fields.required("end", text => Contract.of(on, off, start, try dates.parse(text)))
+  Roster { contract }
+}
+
+// Reads "8/6".
+fn parse_cycle(text: Str) -> (DaysOn, DaysOff)? {
+  (on, off) = text.cut('/')
+  (try DaysOn.of(try on.parse_digits(10)), try DaysOff.of(try (try off).parse_digits(10)))
 }

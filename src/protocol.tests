@@ -24,6 +24,22 @@ test "a malformed request is told what's wrong" {
   }
 }
 
+test "a roster's numbers and dates are checked" {
+  for (roster, reply) in [
+    ("cycle=366/366 start=2027-01-01 end=2037-01-07", "none"),
+    ("cycle=1/0 start=2028-02-29 end=2028-02-29", "none"),
+    ("cycle=8/6 start=2027-01-01 end=2037-01-08", "ERR bad end"),
+    ("cycle=8/6 start=2027-01-01 end=2026-12-31", "ERR bad end"),
+    ("cycle=8/6 start=2027-02-29 end=2027-12-31", "ERR bad start"),
+    ("cycle=0/6 start=2027-01-01 end=2027-12-31", "ERR bad cycle"),
+    ("cycle=8/367 start=2027-01-01 end=2027-12-31", "ERR bad cycle"),
+    ("cycle=8 start=2027-01-01 end=2027-12-31", "ERR bad cycle"),
+    ("cycle=5/2/4/3 start=2027-01-01 end=2027-12-31", "ERR bad cycle"),
+  ] {
+    expect refusal_of("BOOK room=A1 worker=ann shift=day {roster}") == reply
+  }
+}
+
 test "no bytes make the parser panic" (bytes: List<u8>) {
   _ = parse(bytes) catch _ { return }
 }

@@ -1,10 +1,17 @@
 // Why a request was refused. The terminal gets "ERR" and this text.
+import ./dates { Day }
+import ./names { Name }
 
 pub type Refusal =
   | unknown_command
   | missing(field: Text)
   | bad(field: Text)  // It's malformed, out of range or given twice.
   | unknown_field
+  | no_such_room
+  | already_booked
+  | not_booked
+  | wrong_wing
+  | clash(day: Day, worker: Name)
   | full(what: Text)
 
 pub fn Refusal.reply(self) -> Text {
@@ -13,6 +20,11 @@ pub fn Refusal.reply(self) -> Text {
     :missing(field) => "ERR missing {field}"
     :bad(field) => "ERR bad {field}"
     :unknown_field => "ERR unknown_field"
+    :no_such_room => "ERR no_such_room"
+    :already_booked => "ERR already_booked"
+    :not_booked => "ERR not_booked"
+    :wrong_wing => "ERR wrong_wing"
+    :clash(day, worker) => "ERR clash date={dates.text(day)} with={worker}"
     :full(what) => "ERR full {what}"
   }
 }

@@ -1,18 +1,20 @@
 // The nights that one worker sleeps at the camp.
-import time
-
-// A date, as a count of days. A night has the date of its evening.
-pub type Day = time.DayNumber
+import ./dates { Day }
 
 pub type DaysOn = Int where 1 <= it <= 366
 pub type DaysOff = Int where 0 <= it <= 366
 
 // Ten years, which bounds the work of comparing two rosters.
-pub const max_contract_days = 3_660
+const max_contract_days = 3_660
 
 // The cycle begins with its days on at `start`, and repeats through the night of `end`.
 pub data Contract { on: DaysOn, off: DaysOff, start: Day, end: Day }
   where start <= end < start + max_contract_days
+
+// Returns none if it would end before it starts, or be too long.
+pub fn Contract.of(on: DaysOn, off: DaysOff, start: Day, end: Day) -> Contract? {
+  if start <= end < start + max_contract_days { Contract { on, off, start, end } } else { none }
+}
 
 pub data Roster { contract: Contract }
 

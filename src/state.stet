@@ -21,7 +21,20 @@ pub State is saved_state.Stored {
 
 pub fn State.new() -> State { State {} }
 
+pub fn State.room(self, name: Name) -> Room { @rooms.get(name) else fail Refusal.no_such_room }
+
+// Edits a copy, so that a refusal leaves the room as it was.
+pub fn State.change_room(edit self, name: Name, change: fn(edit Room) fails Refusal) {
+  var room = @room(name)
+  change(edit room)
+  @rooms.put(name, room)
+}
+
 pub fn State.set_up_room(edit self, name: Name, wing: Wing, cleaning: CleaningDays) {
-  if not @rooms.has(name) and @rooms.size() >= max_rooms { fail Refusal.full("camp") }
-  @rooms.put(name, Room(wing, cleaning))
+  if @rooms.has(name) {
+    return @change_room(name, room => room.set_up(wing, cleaning))
+  }
+
+  if @rooms.size() >= max_rooms { fail Refusal.full("camp") }
+  @rooms.insert(name, Room(wing, cleaning))
 }

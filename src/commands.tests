@@ -1,0 +1,58 @@
+import ./camp { camp_after, send }
+
+const ann = "shift=day cycle=8/6 start=2027-03-01 end=2027-12-31"
+
+// These are the four nights of Ann's break that leave a day to clean on each side.
+const bob = "shift=day cycle=4/10 start=2027-03-10 end=2027-12-31"
+
+fn camp_with_ann() -> State {
+  camp_after(["ROOM room=A1 wing=ordinary cleaning=1", "BOOK room=A1 worker=ann {ann}"])
+}
+
+test "a booking is refused while it clashes, and accepted once the other is canceled" {
+  var state = camp_with_ann()
+  expect send(edit state, "BOOK room=A1 worker=bob {bob}") == "OK"
+  expect send(edit state, "BOOK room=A1 worker=cy {bob}") == "ERR clash date=2027-03-10 with=bob"
+  expect send(edit state, "CANCEL room=A1 worker=bob") == "OK"
+  expect send(edit state, "BOOK room=A1 worker=cy {bob}") == "OK"
+}
+
+test "a command that doesn't suit the camp is told why" {
+  var state = camp_with_ann()
+  for (request, reply) in [
+    ("BOOK room=A2 worker=bob {bob}", "ERR no_such_room"),
+    ("BOOK room=A1 worker=ann {bob}", "ERR already_booked"),
+    ("BOOK room=A1 worker=bob {bob.replace("day", "night")}", "ERR wrong_wing"),
+    ("CANCEL room=A1 worker=bob", "ERR not_booked"),
+    ("ROOM room=A1 wing=quiet cleaning=1", "ERR wrong_wing"),
+  ] {
+    expect send(edit state, request) == reply
+  }
+}
+
+test "cleaning can't be made longer than the gaps between stays, and the earliest clash is told" {
+  var state = camp_after([
+    "ROOM room=A1 wing=ordinary cleaning=0",
+    "BOOK room=A1 worker=ann shift=day cycle=1/0 start=2027-03-10 end=2027-03-12",
+    "BOOK room=A1 worker=bob shift=day cycle=1/0 start=2027-03-14 end=2027-03-20",
+    "BOOK room=A1 worker=cy shift=day cycle=1/0 start=2027-03-01 end=2027-03-08",
+  ])
+  expect send(edit state, "ROOM room=A1 wing=ordinary cleaning=2")
+    == "ERR clash date=2027-03-10 with=ann"
+  expect send(edit state, "ROOM room=A1 wing=ordinary cleaning=1") == "OK"
+  expect state.room("A1").cleaning == 1 and state.room("A1").occupants.size == 3
+}
+
+test "a room and the camp each have a quota" {
+  var state = camp_after(["ROOM room=A1 wing=ordinary cleaning=0"])
+  for i in 0..=100 {
+    stay = "shift=day cycle=1/0 start={2100 + i}-01-01 end={2100 + i}-01-01"
+    expect send(edit state, "BOOK room=A1 worker=w{i} {stay}")
+      == if i < 100 { "OK" } else { "ERR full room" }
+  }
+
+  for i in 2..=10_000 { state.set_up_room("A{i}", :ordinary, 0) }
+
+  expect send(edit state, "ROOM room=B1 wing=quiet cleaning=0") == "ERR full camp"
+  expect send(edit state, "ROOM room=A2 wing=quiet cleaning=0") == "OK"
+}
