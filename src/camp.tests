@@ -1,14 +1,20 @@
 // Helpers that answer requests from a State, with no disk or network.
 import ./commands
 import ./protocol
+import ./queries
 import ./state { State }
 
 pub fn send(edit state: State, request: Str) -> Text {
-  {
-    commands.run(edit state, protocol.parse(request))
-    "OK"
-  } catch refusal {
-    refusal.reply()
+  respond(edit state, request) catch refusal { refusal.reply() }
+}
+
+fn respond(edit state: State, request: Str) -> Text {
+  match protocol.parse(request) {
+    :query(query) => queries.run(state, query)
+    :command(command) => {
+      commands.run(edit state, command)
+      "OK"
+    }
   }
 }
 

@@ -26,6 +26,8 @@ test "a reply begins with its request's id" {
     expect ask("desk", "r1 ROOM room=A1 wing=quiet cleaning=1\n") == "r1 OK"
     expect ask("desk", "r2 ROOM room=A1 wing=loud cleaning=1") == "r2 ERR bad wing"
     expect ask("desk", "r3 HELLO") == "r3 ERR unknown_command"
+    expect ask("gate", "r4 FIND shift=night cycle=8/6 start=2027-03-01 end=2027-12-31")
+      == "r4 FREE count=1 rooms=A1"
   })
 }
 

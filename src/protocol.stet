@@ -7,13 +7,17 @@ import ./refusal { Refusal }
 import ./room { Occupant, Shift, Wing }
 import ./roster { Contract, DaysOff, DaysOn, Roster }
 
+pub type Request = query(Query) | command(Command)
+
+pub type Query = find(shift: Shift, roster: Roster, after: Name?)
+
 // A command changes the camp.
 pub type Command =
   | set_up_room(room: Name, wing: Wing, cleaning: CleaningDays)
   | book(room: Name, occupant: Occupant)
   | cancel(room: Name, worker: Name)
 
-pub fn parse(text: [u8]) -> Command {
+pub fn parse(text: [u8]) -> Request {
   words = text.utf8_lossy().words().map(word => Text(word))
   verb = words.first() else fail Refusal.unknown_command
   var fields = Fields(words[1..])
@@ -22,7 +26,15 @@ pub fn parse(text: [u8]) -> Command {
   request
 }
 
-fn read_request(verb: Str, edit fields: Fields) -> Command {
+fn read_request(verb: Str, edit fields: Fields) -> Request {
+  match verb {
+    "FIND" =>
+      :query(:find(read_shift(edit fields), read_roster(edit fields), read_after(edit fields)))
+    else => :command(read_command(verb, edit fields))
+  }
+}
+
+fn read_command(verb: Str, edit fields: Fields) -> Command {
   match verb {
     "ROOM" => :set_up_room(
       fields.name("room"),
@@ -38,6 +50,8 @@ fn read_request(verb: Str, edit fields: Fields) -> Command {
     else => fail Refusal.unknown_command
   }
 }
+
+fn read_after(edit fields: Fields) -> Name? { fields.optional("after", text => Name.of(text)) }
 
 fn read_shift(edit fields: Fields) -> Shift {
   fields.required("shift", text => Shift.from_name(text))

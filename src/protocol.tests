@@ -4,7 +4,8 @@ fn refusal_of(request: Str) -> Text {
 }
 
 test "fields may come in any order" {
-  expect parse("ROOM cleaning=30 room=A1  wing=quiet\r\n") == :set_up_room("A1", :quiet, 30)
+  expect parse("ROOM cleaning=30 room=A1  wing=quiet\r\n")
+    == :command(:set_up_room("A1", :quiet, 30))
 }
 
 test "a malformed request is told what's wrong" {

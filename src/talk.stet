@@ -1,16 +1,21 @@
 // Answers one datagram. A command gets its reply only once it's safely on disk.
+import cores
 import error
+import tasks
 import server/auth
 import server/config
 import server/rules
 import ./commands
 import ./names { Name }
-import ./protocol
+import ./protocol { Command, Query }
+import ./queries
 import ./refusal { Refusal }
 import ./state { database }
 
 // Nothing slows down guesses, so a token that's short enough to guess is never accepted.
 const min_token_size = 16
+
+const query_time_limit = 10s
 
 // A datagram is `TOKEN ID BODY`. Returns none unless it has a terminal's token and an id. Its
 // sender may be forged, so any reply to a stranger could be aimed at someone else.
@@ -29,9 +34,10 @@ fn terminal_with(token: Str, tokens: config.Tokens) -> Text? {
 
 fn answer(body: [u8]) -> Text {
   {
-    command = protocol.parse(body)
-    database.change(rules.no_caller(), (state, _) => commands.run(edit state, command))
-    "OK"
+    match protocol.parse(body) {
+      :query(query) => run_query(query)
+      :command(command) => run_command(command)
+    }
   } catch e {
     match e {
       Refusal(refusal) => refusal.reply()
@@ -41,4 +47,16 @@ fn answer(body: [u8]) -> Text {
       }
     }
   }
+}
+
+// It reads the camp as it was at one moment, and other requests are served in the meantime.
+fn run_query(query: Query) -> Text {
+  state = database.state()
+  tasks.limit_waits(query_time_limit, () => cores.compute(() => queries.run(state, query)))
+    else "ERR busy"
+}
+
+fn run_command(command: Command) -> Text {
+  database.change(rules.no_caller(), (state, _) => commands.run(edit state, command))
+  "OK"
 }

@@ -1,0 +1,72 @@
+import ./camp { camp_after, send }
+
+const march = "shift=day cycle=8/6 start=2027-03-01 end=2027-03-31"
+
+// Someone sleeps in the room for just this one night.
+fn visit(room: Str, date: Str) -> Text {
+  "BOOK room={room} worker=visitor shift=day cycle=1/0 start={date} end={date}"
+}
+
+fn ordinary(room: Str, cleaning: Int = 1) -> Text {
+  "ROOM room={room} wing=ordinary cleaning={cleaning}"
+}
+
+test "every room that fits throughout is offered" {
+  var state = camp_after([
+    ordinary("A3"),
+    ordinary("A2"),
+    ordinary("A1"),
+    visit("A1", "2027-03-10"),
+    visit("A2", "2027-03-09"),
+  ])
+  expect send(edit state, "FIND {march}") == "FREE count=2 rooms=A1,A3"
+}
+
+test "night workers are offered only quiet wings, and day workers only the others" {
+  var state = camp_after([ordinary("A1")])
+  nights = march.replace("day", "night")
+  expect send(edit state, "FIND {nights}") == "NONE"
+  expect send(edit state, "ROOM room=Q1 wing=quiet cleaning=1") == "OK"
+  expect send(edit state, "FIND {nights}") == "FREE count=1 rooms=Q1"
+  expect send(edit state, "FIND {march}") == "FREE count=1 rooms=A1"
+}
+
+test "if no room is free, the longest fit is offered, and the first name wins a tie" {
+  var state = camp_after([
+    ordinary("A1"),
+    ordinary("A2"),
+    ordinary("A3"),
+    visit("A1", "2027-03-03"),
+    visit("A2", "2027-03-14"),
+    visit("A3", "2027-03-14"),
+  ])
+  expect send(edit state, "FIND {march}")
+    == "PARTIAL room=A2 through=2027-03-14 clash=2027-03-15 with=visitor"
+}
+
+test "a fit ends early enough to clean the room, so the latest clash isn't always the longest fit" {
+  var state = camp_after([ordinary("A1", cleaning: 3), visit("A1", "2027-03-20")])
+  expect send(edit state, "FIND {march}")
+    == "PARTIAL room=A1 through=2027-03-16 clash=2027-03-20 with=visitor"
+  for request in [ordinary("A2", cleaning: 0), visit("A2", "2027-03-19")] {
+    expect send(edit state, request) == "OK"
+  }
+
+  expect send(edit state, "FIND {march}")
+    == "PARTIAL room=A2 through=2027-03-18 clash=2027-03-19 with=visitor"
+}
+
+test "a room that clashes from the first night fits through no date" {
+  var state = camp_after([ordinary("A1"), visit("A1", "2027-03-02")])
+  expect send(edit state, "FIND {march}")
+    == "PARTIAL room=A1 through=none clash=2027-03-02 with=visitor"
+}
+
+test "a long list of free rooms comes in pages" {
+  names = List.filled_by(50, i => "A{i.zero_pad(2)}")
+  requests: List<Text> = names.map(name => ordinary(name))
+  var state = camp_after(requests)
+  expect send(edit state, "FIND {march}") == "FREE count=50 rooms={names[..25].join(",")} next=A24"
+  expect send(edit state, "FIND {march} after=A24") == "FREE count=50 rooms={names[25..].join(",")}"
+  expect send(edit state, "FIND {march} after=B") == "FREE count=50 rooms="
+}
