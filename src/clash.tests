@@ -2,7 +2,7 @@ import ./model { Sample, SmallCleaning }
 import ./roster { Contract, DaysOff, DaysOn }
 
 fn cycle(on: DaysOn, off: DaysOff, start: Day, end: Day = 3_000) -> Roster {
-  Roster { contract: Contract { on, off, start, end } }
+  Roster(Contract { on, off, start, end })
 }
 
 test "back-to-back rosters share a room only if it needs no cleaning day" {

@@ -7,3 +7,16 @@ pub type Day = time.DayNumber
 pub fn parse(text: Str) -> Day? { time.Date.parse(text)?.day_number() }
 
 pub fn text(day: Day) -> Text { "{time.Date.from_day_number(day)}" }
+
+// Both ends are included.
+pub data Span { first: Day, last: Day } where first <= last
+
+pub fn Span.overlaps(self, other: Span) -> Bool { @first <= other.last and other.first <= @last }
+
+// Reads "2027-03-01..2027-03-08".
+pub fn parse_span(text: Str) -> Span? {
+  (first_text, last_text) = text.cut_text("..")
+  first = try parse(first_text)
+  last = try parse(try last_text)
+  if first <= last { Span { first, last } } else { none }
+}

@@ -5,7 +5,7 @@ import ./fields { Fields }
 import ./names { Name }
 import ./refusal { Refusal }
 import ./room { Occupant, Shift, Wing }
-import ./roster { Contract, DaysOff, DaysOn, Roster }
+import ./roster { Contract, DaysOff, DaysOn, Exception, Roster }
 
 pub type Request = query(Query) | command(Command)
 
@@ -61,7 +61,19 @@ fn read_roster(edit fields: Fields) -> Roster {
   (on, off) = fields.required("cycle", parse_cycle)
   start = fields.required("start", dates.parse)
   contract = fields.required("end", text => Contract.of(on, off, start, try dates.parse(text)))
-  Roster { contract }
+  Roster(contract, read_exceptions(edit fields))
+}
+
+fn read_exceptions(edit fields: Fields) -> List<Exception> {
+  fields.repeated("leave", text => Exception.leave(try dates.parse_span(text)))
+    + fields.repeated("extra", text => Exception.extra(try dates.parse_span(text)))
+    + fields.repeated("move", parse_move)
+}
+
+// Reads "2027-03-01:2027-03-03..2027-03-10".
+fn parse_move(text: Str) -> Exception? {
+  (trip, nights) = text.cut(':')
+  Exception.move(try dates.parse(trip), try dates.parse_span(try nights))
 }
 
 // Reads "8/6".

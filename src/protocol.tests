@@ -41,6 +41,19 @@ test "a roster's numbers and dates are checked" {
   }
 }
 
+test "an exception's dates are checked" {
+  for (exception, reply) in [
+    ("leave=2027-03-02..2027-03-01", "ERR bad leave"),
+    ("extra=2027-03-02", "ERR bad extra"),
+    ("move=2027-03-02..2027-03-04", "ERR bad move"),
+    ("move=2027-03-02:2027-03-02..2027-03-04", "ERR not_a_trip date=2027-03-02"),
+    ("leave=2027-03-01..2027-03-09 extra=2027-03-09..2027-03-09", "ERR contradiction"),
+  ] {
+    expect refusal_of("FIND shift=day cycle=8/6 start=2027-03-01 end=2027-12-31 {exception}")
+      == reply
+  }
+}
+
 test "no bytes make the parser panic" (bytes: List<u8>) {
   _ = parse(bytes) catch _ { return }
 }

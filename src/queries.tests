@@ -62,6 +62,17 @@ test "a room that clashes from the first night fits through no date" {
     == "PARTIAL room=A1 through=none clash=2027-03-02 with=visitor"
 }
 
+test "a search allows for the worker's exceptions and the occupants'" {
+  var state =
+    camp_after([ordinary("A1"), "BOOK room=A1 worker=ann {march} leave=2027-03-15..2027-03-22"])
+  guest = "FIND shift=day cycle=7/7 start=2027-03-16 end=2027-04-05"
+  expect send(edit state, guest) == "PARTIAL room=A1 through=2027-03-29 clash=2027-03-30 with=ann"
+  expect send(edit state, "{guest} move=2027-03-30:2027-04-02..2027-04-08")
+    == "FREE count=1 rooms=A1"
+  expect send(edit state, "{guest} extra=2027-03-09..2027-03-09")
+    == "PARTIAL room=A1 through=none clash=2027-03-09 with=ann"
+}
+
 test "a long list of free rooms comes in pages" {
   names = List.filled_by(50, i => "A{i.zero_pad(2)}")
   requests: List<Text> = names.map(name => ordinary(name))

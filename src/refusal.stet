@@ -7,6 +7,8 @@ pub type Refusal =
   | missing(field: Text)
   | bad(field: Text)  // It's malformed, out of range or given twice.
   | unknown_field
+  | not_a_trip(day: Day)  // A move names a day on which no trip begins.
+  | contradiction
   | no_such_room
   | already_booked
   | not_booked
@@ -20,6 +22,8 @@ pub fn Refusal.reply(self) -> Text {
     :missing(field) => "ERR missing {field}"
     :bad(field) => "ERR bad {field}"
     :unknown_field => "ERR unknown_field"
+    :not_a_trip(day) => "ERR not_a_trip date={dates.text(day)}"
+    :contradiction => "ERR contradiction"
     :no_such_room => "ERR no_such_room"
     :already_booked => "ERR already_booked"
     :not_booked => "ERR not_booked"

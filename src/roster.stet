@@ -1,22 +1,41 @@
-// The nights that one worker sleeps at the camp.
-import ./dates { Day }
+// The nights that one worker sleeps at the camp: a repeating cycle, and the exceptions to it.
+import server/store
+import ./dates { Day, Span }
+import ./refusal { Refusal }
 
 pub type DaysOn = Int where 1 <= it <= 366
 pub type DaysOff = Int where 0 <= it <= 366
 
-// Ten years, which bounds the work of comparing two rosters.
+// These bound the work of comparing two rosters.
 const max_contract_days = 3_660
+const max_exceptions = 100
 
-// The cycle begins with its days on at `start`, and repeats through the night of `end`.
+// The cycle begins with its days on at `start`, and repeats through the night of `end`. Each run of
+// days on is a trip.
 pub data Contract { on: DaysOn, off: DaysOff, start: Day, end: Day }
   where start <= end < start + max_contract_days
+
+// An exception names dates, and never a count of days, so it can't shift the cycle.
+pub type Exception =
+  | leave(nights: Span)
+  | extra(nights: Span)
+  // The trip that would begin on that day has these nights instead.
+  | move(trip: Day, nights: Span)
+
+pub type Roster { pub readonly contract: Contract, pub readonly exceptions: List<Exception> }
+
+pub Roster is store.Row
+
+// ## Contracts
 
 // Returns none if it would end before it starts, or be too long.
 pub fn Contract.of(on: DaysOn, off: DaysOff, start: Day, end: Day) -> Contract? {
   if start <= end < start + max_contract_days { Contract { on, off, start, end } } else { none }
 }
 
-pub data Roster { contract: Contract }
+fn Contract.begins_trip_on(self, day: Day) -> Bool {
+  @start <= day <= @end and (day - @start) % (@on + @off) == 0
+}
 
 // Returns the cycle's first night on or after `from`.
 fn Contract.next_night(self, from: Int) -> Day? {
@@ -27,7 +46,78 @@ fn Contract.next_night(self, from: Int) -> Day? {
   if night <= @end { night } else { none }
 }
 
+// ## Exceptions
+
+fn Exception.added_nights(self) -> Span? {
+  match self {
+    :leave(_) => none
+    :extra(nights) | :move(_, nights) => nights
+  }
+}
+
+// If this takes `night` out of the cycle, returns the first day after those that it takes out.
+fn Exception.absence_ends(self, night: Day, on: DaysOn) -> Int? {
+  match self {
+    :leave(nights) if nights.first <= night <= nights.last => nights.last + 1
+    :move(trip, _) if trip <= night < trip + on => trip + on
+    :leave(_) | :move(_, _) | :extra(_) => none
+  }
+}
+
+// Either exception could be the mistake, so neither is allowed to override the other.
+fn Exception.contradicts(self, other: Exception) -> Bool {
+  match (self, other) {
+    (:leave(away), :extra(here) | :move(_, here)) | (:extra(here) | :move(_, here), :leave(away)) =>
+      away.overlaps(here)
+    (:move(trip, _), :move(other_trip, _)) => trip == other_trip
+    else => false
+  }
+}
+
+// ## Rosters
+
+pub fn Roster.new(contract: Contract, take exceptions: List<Exception> = []) -> Roster {
+  if exceptions.size > max_exceptions { fail Refusal.full("roster") }
+  for at, exception in exceptions {
+    if exception is :move(trip, _) and not contract.begins_trip_on(trip) {
+      fail Refusal.not_a_trip(trip)
+    }
+
+    if exceptions[..at].any(other => exception.contradicts(other)) { fail Refusal.contradiction }
+  }
+
+  Roster { contract, exceptions }
+}
+
 // Returns the worker's first night on or after `from`.
-pub fn Roster.next_night(self, from: Int) -> Day? { @contract.next_night(from) }
+pub fn Roster.next_night(self, from: Int) -> Day? {
+  added = @next_added_night(from)
+  var day = from
+  loop {
+    night = @contract.next_night(day) else return added
+    if added is some(sooner) and sooner <= night { return added }
+    day = @absence_ends(night) else return night
+  }
+}
 
 pub fn Roster.first_night(self) -> Day? { @next_night(Int.min_value()) }
+
+fn Roster.next_added_night(self, from: Int) -> Day? {
+  var earliest: Day? = none
+  for exception in @exceptions {
+    nights = exception.added_nights() else continue
+    if from > nights.last { continue }
+    night = max(from, nights.first)
+    earliest = min(night, earliest else night)
+  }
+
+  earliest
+}
+
+fn Roster.absence_ends(self, night: Day) -> Int? {
+  for exception in @exceptions {
+    if exception.absence_ends(night, @contract.on) is some(day) { return day }
+  }
+
+  none
+}
