@@ -6,6 +6,8 @@ pub fn run(edit state: State, command: Command) {
   match command {
     :set_up_room(name, wing, cleaning) => state.set_up_room(name, wing, cleaning)
     :book(name, occupant) => state.change_room(name, room => room.book(occupant))
+    :amend(name, worker, amendment) =>
+      state.change_room(name, room => room.amend(worker, amendment))
     :cancel(name, worker) => state.change_room(name, room => { _ = room.cancel(worker) })
   }
 }

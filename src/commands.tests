@@ -30,6 +30,53 @@ test "a command that doesn't suit the camp is told why" {
   }
 }
 
+test "leave frees the room, and can't be undone once someone else has the nights" {
+  var state = camp_with_ann()
+  guest = "BOOK room=A1 worker=guest shift=day cycle=1/0 start=2027-03-16 end=2027-03-18"
+  undo = "AMEND room=A1 worker=ann undo-leave=2027-03-15..2027-03-22"
+  expect send(edit state, guest) == "ERR clash date=2027-03-16 with=ann"
+  expect send(edit state, "AMEND room=A1 worker=ann leave=2027-03-15..2027-03-22") == "OK"
+  expect send(edit state, guest) == "OK"
+
+  before = state.room("A1")
+  expect send(edit state, undo) == "ERR clash date=2027-03-16 with=guest"
+  expect state.room("A1").occupants == before.occupants
+
+  expect send(edit state, "CANCEL room=A1 worker=guest") == "OK"
+  expect send(edit state, undo) == "OK"
+  expect send(edit state, undo) == "ERR no_such_exception"
+}
+
+test "a moved trip can be moved again while someone else has its usual nights" {
+  var state = camp_with_ann()
+  move = "move=2027-03-01:2027-03-05..2027-03-12"
+  again = "move=2027-03-01:2027-03-06..2027-03-12"
+  guest = "BOOK room=A1 worker=guest shift=day cycle=1/0 start=2027-03-01 end=2027-03-03"
+  expect send(edit state, "AMEND room=A1 worker=ann {move}") == "OK"
+  expect send(edit state, guest) == "OK"
+  expect send(edit state, "AMEND room=A1 worker=ann {again}") == "ERR contradiction"
+  expect send(edit state, "AMEND room=A1 worker=ann undo-{move} {again}") == "OK"
+}
+
+test "a contract is extended only while the room is free" {
+  var state = camp_with_ann()
+  successor = "BOOK room=A1 worker=cy shift=day cycle=1/0 start=2028-02-01 end=2028-12-31"
+  expect send(edit state, successor) == "OK"
+  expect send(edit state, "AMEND room=A1 worker=ann end=2028-01-31")
+    == "ERR clash date=2028-02-01 with=cy"
+  expect send(edit state, "AMEND room=A1 worker=ann end=2028-01-30") == "OK"
+  expect send(edit state, "AMEND room=A1 worker=ann end=2027-02-28") == "ERR bad end"
+}
+
+test "a contract can't end before a trip that's still moved" {
+  var state = camp_with_ann()
+  move = "move=2027-03-15:2027-03-16..2027-03-23"
+  shorten = "AMEND room=A1 worker=ann end=2027-03-14"
+  expect send(edit state, "AMEND room=A1 worker=ann {move}") == "OK"
+  expect send(edit state, shorten) == "ERR not_a_trip date=2027-03-15"
+  expect send(edit state, "{shorten} undo-{move}") == "OK"
+}
+
 test "cleaning can't be made longer than the gaps between stays, and the earliest clash is told" {
   var state = camp_after([
     "ROOM room=A1 wing=ordinary cleaning=0",

@@ -5,7 +5,7 @@ import ./fields { Fields }
 import ./names { Name }
 import ./refusal { Refusal }
 import ./room { Occupant, Shift, Wing }
-import ./roster { Contract, DaysOff, DaysOn, Exception, Roster }
+import ./roster { Amendment, Contract, DaysOff, DaysOn, Exception, Roster }
 
 pub type Request = query(Query) | command(Command)
 
@@ -15,6 +15,7 @@ pub type Query = find(shift: Shift, roster: Roster, after: Name?)
 pub type Command =
   | set_up_room(room: Name, wing: Wing, cleaning: CleaningDays)
   | book(room: Name, occupant: Occupant)
+  | amend(room: Name, worker: Name, amendment: Amendment)
   | cancel(room: Name, worker: Name)
 
 pub fn parse(text: [u8]) -> Request {
@@ -46,6 +47,11 @@ fn read_command(verb: Str, edit fields: Fields) -> Command {
       shift: read_shift(edit fields),
       roster: read_roster(edit fields),
     })
+    "AMEND" => :amend(fields.name("room"), fields.name("worker"), Amendment {
+      end: fields.optional("end", dates.parse),
+      undone: read_exceptions(edit fields, prefix: "undo-"),
+      added: read_exceptions(edit fields),
+    })
     "CANCEL" => :cancel(fields.name("room"), fields.name("worker"))
     else => fail Refusal.unknown_command
   }
@@ -64,10 +70,10 @@ fn read_roster(edit fields: Fields) -> Roster {
   Roster(contract, read_exceptions(edit fields))
 }
 
-fn read_exceptions(edit fields: Fields) -> List<Exception> {
-  fields.repeated("leave", text => Exception.leave(try dates.parse_span(text)))
-    + fields.repeated("extra", text => Exception.extra(try dates.parse_span(text)))
-    + fields.repeated("move", parse_move)
+fn read_exceptions(edit fields: Fields, prefix: Str = "") -> List<Exception> {
+  fields.repeated("{prefix}leave", text => Exception.leave(try dates.parse_span(text)))
+    + fields.repeated("{prefix}extra", text => Exception.extra(try dates.parse_span(text)))
+    + fields.repeated("{prefix}move", parse_move)
 }
 
 // Reads "2027-03-01:2027-03-03..2027-03-10".

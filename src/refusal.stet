@@ -9,6 +9,7 @@ pub type Refusal =
   | unknown_field
   | not_a_trip(day: Day)  // A move names a day on which no trip begins.
   | contradiction
+  | no_such_exception
   | no_such_room
   | already_booked
   | not_booked
@@ -24,6 +25,7 @@ pub fn Refusal.reply(self) -> Text {
     :unknown_field => "ERR unknown_field"
     :not_a_trip(day) => "ERR not_a_trip date={dates.text(day)}"
     :contradiction => "ERR contradiction"
+    :no_such_exception => "ERR no_such_exception"
     :no_such_room => "ERR no_such_room"
     :already_booked => "ERR already_booked"
     :not_booked => "ERR not_booked"

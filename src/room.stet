@@ -4,7 +4,7 @@ import ./clash { CleaningDays }
 import ./dates { Day }
 import ./names { Name }
 import ./refusal { Refusal }
-import ./roster { Roster }
+import ./roster { Amendment, Roster }
 
 const max_occupants = 100
 
@@ -54,6 +54,15 @@ pub fn Room.book(edit self, take occupant: Occupant) {
 pub fn Room.cancel(edit self, worker: Name) -> Occupant {
   at = @occupants.find_where(occupant => occupant.worker == worker) else fail Refusal.not_booked
   @occupants.remove(at)
+}
+
+// The amended roster has to fit as a new booking would, since someone else may have taken the
+// nights that it had given up.
+pub fn Room.amend(edit self, worker: Name, amendment: Amendment) {
+  var changed = copy self
+  occupant = changed.cancel(worker)
+  changed.book(Occupant { ..occupant, roster: occupant.roster.amended(amendment) })
+  self = changed
 }
 
 // Changes the room's wing and cleaning time, if everyone in it could still have booked it.

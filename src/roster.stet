@@ -26,6 +26,9 @@ pub type Roster { pub readonly contract: Contract, pub readonly exceptions: List
 
 pub Roster is store.Row
 
+// Changes that are made together, so that a trip can be moved again without first going back.
+pub data Amendment { end: Day?, undone: List<Exception>, added: List<Exception> }
+
 // ## Contracts
 
 // Returns none if it would end before it starts, or be too long.
@@ -87,6 +90,17 @@ pub fn Roster.new(contract: Contract, take exceptions: List<Exception> = []) -> 
   }
 
   Roster { contract, exceptions }
+}
+
+pub fn Roster.amended(self, amendment: Amendment) -> Roster {
+  if not amendment.undone.all(exception => @exceptions.has(exception)) {
+    fail Refusal.no_such_exception
+  }
+
+  Contract { on, off, start, end } = @contract
+  contract = Contract.of(on, off, start, amendment.end else end) else fail Refusal.bad("end")
+  kept = @exceptions.filter(exception => not amendment.undone.has(exception))
+  Roster(contract, kept + amendment.added.filter(exception => not kept.has(exception)))
 }
 
 // Returns the worker's first night on or after `from`.
