@@ -90,6 +90,14 @@ test "cleaning can't be made longer than the gaps between stays, and the earlies
   expect state.room("A1").cleaning == 1 and state.room("A1").occupants.size == 3
 }
 
+test "only an empty room can be removed" {
+  var state = camp_with_ann()
+  expect send(edit state, "REMOVE room=A1") == "ERR occupied"
+  expect send(edit state, "CANCEL room=A1 worker=ann") == "OK"
+  expect send(edit state, "REMOVE room=A1") == "OK"
+  expect send(edit state, "REMOVE room=A1") == "ERR no_such_room"
+}
+
 test "a room and the camp each have a quota" {
   var state = camp_after(["ROOM room=A1 wing=ordinary cleaning=0"])
   for i in 0..=100 {

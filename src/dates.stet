@@ -4,7 +4,7 @@ import time
 // A night has the date of its evening.
 pub type Day = time.DayNumber
 
-pub fn parse(text: Str) -> Day? { time.Date.parse(text)?.day_number() }
+pub fn parse(date: Str) -> Day? { time.Date.parse(date)?.day_number() }
 
 pub fn text(day: Day) -> Text { "{time.Date.from_day_number(day)}" }
 
@@ -13,9 +13,11 @@ pub data Span { first: Day, last: Day } where first <= last
 
 pub fn Span.overlaps(self, other: Span) -> Bool { @first <= other.last and other.first <= @last }
 
+pub fn Span.text(self) -> Text { "{text(@first)}..{text(@last)}" }
+
 // Reads "2027-03-01..2027-03-08".
-pub fn parse_span(text: Str) -> Span? {
-  (first_text, last_text) = text.cut_text("..")
+pub fn parse_span(span: Str) -> Span? {
+  (first_text, last_text) = span.cut_text("..")
   first = try parse(first_text)
   last = try parse(try last_text)
   if first <= last { Span { first, last } } else { none }

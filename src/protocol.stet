@@ -9,11 +9,16 @@ import ./roster { Amendment, Contract, DaysOff, DaysOn, Exception, Roster }
 
 pub type Request = query(Query) | command(Command)
 
-pub type Query = find(shift: Shift, roster: Roster, after: Name?)
+pub type Query =
+  | find(shift: Shift, roster: Roster, after: Name?)
+  | list_rooms(after: Name?)
+  | show_room(room: Name)
+  | show_booking(room: Name, worker: Name)
 
 // A command changes the camp.
 pub type Command =
   | set_up_room(room: Name, wing: Wing, cleaning: CleaningDays)
+  | remove_room(room: Name)
   | book(room: Name, occupant: Occupant)
   | amend(room: Name, worker: Name, amendment: Amendment)
   | cancel(room: Name, worker: Name)
@@ -31,6 +36,12 @@ fn read_request(verb: Str, edit fields: Fields) -> Request {
   match verb {
     "FIND" =>
       :query(:find(read_shift(edit fields), read_roster(edit fields), read_after(edit fields)))
+    "ROOMS" => :query(:list_rooms(read_after(edit fields)))
+    "SHOW" => {
+      room = fields.name("room")
+      worker = fields.optional("worker", text => Name.of(text)) else return :query(:show_room(room))
+      :query(:show_booking(room, worker))
+    }
     else => :command(read_command(verb, edit fields))
   }
 }
@@ -42,6 +53,7 @@ fn read_command(verb: Str, edit fields: Fields) -> Command {
       fields.required("wing", text => Wing.from_name(text)),
       fields.required("cleaning", text => CleaningDays.of(try text.parse_digits(10))),
     )
+    "REMOVE" => :remove_room(fields.name("room"))
     "BOOK" => :book(fields.name("room"), Occupant {
       worker: fields.name("worker"),
       shift: read_shift(edit fields),

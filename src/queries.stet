@@ -2,7 +2,9 @@
 import ./dates { Day }
 import ./names { Name }
 import ./protocol { Query }
-import ./roster { Roster }
+import ./refusal { Refusal }
+import ./room { Room }
+import ./roster { Contract, Roster }
 import ./search { Found }
 import ./state { State }
 
@@ -13,7 +15,34 @@ pub fn run(state: State, query: Query) -> Text {
   match query {
     :find(shift, roster, after) =>
       found_reply(search.find(state.rooms, shift, roster), roster, after)
+    :list_rooms(after) => "OK {page_of(state.rooms.all().keys(), after)}"
+    :show_room(name) => "OK {room_fields(state.room(name))}"
+    :show_booking(name, worker) => {
+      occupants = state.room(name).occupants
+      occupant = occupants.first_where(other => other.worker == worker) else fail Refusal.not_booked
+      "OK shift={occupant.shift.name} {roster_fields(occupant.roster)}"
+    }
   }
+}
+
+fn room_fields(room: Room) -> Text {
+  workers = room.occupants.map(occupant => occupant.worker).sorted()
+  "wing={room.wing.name} cleaning={room.cleaning} workers={workers.join(",")}"
+}
+
+// Writes a roster as FIND and BOOK read it.
+fn roster_fields(roster: Roster) -> Text {
+  Contract { on, off, start, end } = roster.contract
+  var fields = "cycle={on}/{off} start={dates.text(start)} end={dates.text(end)}"
+  for exception in roster.exceptions {
+    fields.add(match exception {
+      :leave(nights) => " leave={nights.text()}"
+      :extra(nights) => " extra={nights.text()}"
+      :move(trip, nights) => " move={dates.text(trip)}:{nights.text()}"
+    })
+  }
+
+  fields
 }
 
 fn found_reply(found: Found, roster: Roster, after: Name?) -> Text {

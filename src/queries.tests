@@ -1,4 +1,5 @@
 import ./camp { camp_after, send }
+import ./model { Sample }
 
 const march = "shift=day cycle=8/6 start=2027-03-01 end=2027-03-31"
 
@@ -80,4 +81,31 @@ test "a long list of free rooms comes in pages" {
   expect send(edit state, "FIND {march}") == "FREE count=50 rooms={names[..25].join(",")} next=A24"
   expect send(edit state, "FIND {march} after=A24") == "FREE count=50 rooms={names[25..].join(",")}"
   expect send(edit state, "FIND {march} after=B") == "FREE count=50 rooms="
+}
+
+test "rooms and bookings can be looked up" {
+  booking = "{march} leave=2027-03-02..2027-03-03 move=2027-03-15:2027-03-16..2027-03-23"
+  var state = camp_after([
+    ordinary("A2", cleaning: 2),
+    ordinary("A1"),
+    visit("A2", "2027-01-01"),
+    "BOOK room=A2 worker=ann {booking}",
+  ])
+  for (request, reply) in [
+    ("ROOMS", "OK count=2 rooms=A1,A2"),
+    ("ROOMS after=A1", "OK count=2 rooms=A2"),
+    ("SHOW room=A1", "OK wing=ordinary cleaning=1 workers="),
+    ("SHOW room=A2", "OK wing=ordinary cleaning=2 workers=ann,visitor"),
+    ("SHOW room=A2 worker=ann", "OK {booking}"),
+    ("SHOW room=A1 worker=ann", "ERR not_booked"),
+    ("SHOW room=A3", "ERR no_such_room"),
+  ] {
+    expect send(edit state, request) == reply
+  }
+}
+
+test "a roster that's shown reads back with the same nights" (sample: Sample) {
+  request = "FIND shift=day {roster_fields(sample.roster())}"
+  :query(:find(_, roster, _)) = protocol.parse(request) else panic("it's a FIND")
+  for day, is_slept in sample.nights() { expect (roster.next_night(day) == day) == is_slept }
 }

@@ -11,6 +11,7 @@ pub type Refusal =
   | contradiction
   | no_such_exception
   | no_such_room
+  | occupied
   | already_booked
   | not_booked
   | wrong_wing
@@ -27,6 +28,7 @@ pub fn Refusal.reply(self) -> Text {
     :contradiction => "ERR contradiction"
     :no_such_exception => "ERR no_such_exception"
     :no_such_room => "ERR no_such_room"
+    :occupied => "ERR occupied"
     :already_booked => "ERR already_booked"
     :not_booked => "ERR not_booked"
     :wrong_wing => "ERR wrong_wing"

@@ -38,3 +38,8 @@ pub fn State.set_up_room(edit self, name: Name, wing: Wing, cleaning: CleaningDa
   if @rooms.size() >= max_rooms { fail Refusal.full("camp") }
   @rooms.insert(name, Room(wing, cleaning))
 }
+
+pub fn State.remove_room(edit self, name: Name) {
+  if not @room(name).occupants.is_empty() { fail Refusal.occupied }
+  @rooms.remove(name)
+}
