@@ -11,10 +11,7 @@ pub fn send(edit state: State, request: Str) -> Text {
 fn respond(edit state: State, request: Str) -> Text {
   match protocol.parse(request) {
     :query(query) => queries.run(state, query)
-    :command(command) => {
-      commands.run(edit state, command)
-      "OK"
-    }
+    :command(command) => commands.run(edit state, command)
   }
 }
 

@@ -1,7 +1,7 @@
 // These tests run the real main on a simulated network, disk and clock.
 import tasks
 import server/scenarios {
-  checkpoint, send_sigterm, set_disk_fault, udp_connect_to, wait, write_bytes,
+  checkpoint, power_loss, start, send_sigterm, set_disk_fault, udp_connect_to, wait, write_bytes,
 }
 
 with scenarios
@@ -73,5 +73,77 @@ test "when two terminals book the same nights at once, only one succeeds" {
 
     expect replies == ["r2 OK", "r2 ERR clash date=2027-03-01 with=desk"]
       or replies == ["r2 ERR clash date=2027-03-01 with=gate", "r2 OK"]
+  })
+}
+
+const book_ann = "BOOK room=A1 worker=ann shift=day cycle=8/6 start=2027-03-01 end=2027-12-31"
+
+fn with_room(scenario: fn()) {
+  with_server(() => {
+    expect ask("desk", "r0 ROOM room=A1 wing=ordinary cleaning=1") == "r0 OK"
+    scenario()
+  })
+}
+
+fn workers_in_room() -> Text {
+  ask("gate", "q SHOW room=A1").strip_prefix("q OK wing=ordinary cleaning=1 workers=")
+    else panic("the room is gone")
+}
+
+test "a late copy of a command gets the first reply and does nothing, even after a power failure" {
+  with_room(() => {
+    book_bob = book_ann.replace("ann", "bob")
+    clash = "ERR clash date=2027-03-01 with=ann"
+    expect ask("desk", "r1 {book_ann}") == "r1 OK"
+    expect ask("desk", "r2 {book_bob}") == "r2 {clash}"
+    expect ask("desk", "r3 CANCEL room=A1 worker=ann") == "r3 OK"
+
+    power_loss()
+    start([])
+    expect send("new-socket", "{token_of("desk")} r1 {book_ann}\n") == "r1 OK"
+    expect ask("desk", "r2 {book_bob}") == "r2 {clash}"
+    expect workers_in_room() == ""
+  })
+}
+
+test "an id stands for one command of one terminal" {
+  with_room(() => {
+    expect ask("desk", "r0 {book_ann}") == "r0 ERR id_reused"
+    expect workers_in_room() == ""
+    expect ask("gate", "r0 {book_ann}") == "r0 OK"
+    expect workers_in_room() == "ann"
+  })
+}
+
+test "copies of a command that arrive together are run once" {
+  with_room(() => {
+    replies = simulate(only: [], () => {
+      tasks.map_index(3, i => send("socket-{i}", "{token_of("desk")} r1 {book_ann}"))
+    })
+
+    expect replies == ["r1 OK", "r1 OK", "r1 OK"]
+  })
+}
+
+test "a booking that can't be saved isn't seen, and can be sent again" {
+  with_room(() => {
+    set_disk_fault(:full)
+    expect ask("desk", "r1 {book_ann}") == "r1 ERR down"
+    expect workers_in_room() == ""
+    set_disk_fault(:ok)
+    expect ask("desk", "r1 {book_ann}") == "r1 OK"
+  })
+}
+
+// This runs many times, with a crash, a power failure or a bad disk at each write in turn.
+test "whatever fails, a confirmed booking is kept, and sending it again settles an unconfirmed one" {
+  with_room(() => {
+    reply = simulate(() => ask("desk", "r1 {book_ann}"))
+    if reply == "r1 OK" { expect workers_in_room() == "ann" }
+    expect ask("desk", "r1 {book_ann}") == "r1 OK"
+
+    power_loss()
+    start([])
+    expect workers_in_room() == "ann"
   })
 }

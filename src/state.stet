@@ -3,12 +3,16 @@ import server/saved_state
 import server/store
 import ./clash { CleaningDays }
 import ./names { Name }
+import ./receipts { Receipts }
 import ./refusal { Refusal }
 import ./room { Room, Wing }
 
 const max_rooms = 10_000
 
-pub type State { pub readonly rooms: store.Table<Name, Room> = store.Table(max_rows: max_rooms) }
+pub type State {
+  pub readonly rooms: store.Table<Name, Room> = store.Table(max_rows: max_rooms),
+  pub receipts: Receipts = Receipts.new(),
+}
 
 pub State is store.Tables
 

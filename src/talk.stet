@@ -7,8 +7,9 @@ import server/config
 import server/rules
 import ./commands
 import ./names { Name }
-import ./protocol { Command, Query }
+import ./protocol { Query }
 import ./queries
+import ./receipts { RequestKey }
 import ./refusal { Refusal }
 import ./state { database }
 
@@ -21,10 +22,10 @@ const query_time_limit = 10s
 // sender may be forged, so any reply to a stranger could be aimed at someone else.
 pub fn reply_to(datagram: [u8], tokens: config.Tokens) -> Text? {
   (token, rest) = datagram.cut(' ')
-  _ = try terminal_with(try token.utf8(), tokens)
+  terminal = try terminal_with(try token.utf8(), tokens)
   (id_word, body) = (try rest).cut(' ')
   id = try Name.of(try id_word.utf8())
-  "{id} {answer(try body)}\n"
+  "{id} {answer((terminal, id), (try body).trim())}\n"
 }
 
 fn terminal_with(token: Str, tokens: config.Tokens) -> Text? {
@@ -32,11 +33,14 @@ fn terminal_with(token: Str, tokens: config.Tokens) -> Text? {
   (try auth.verify_token_text(token, tokens)).subject
 }
 
-fn answer(body: [u8]) -> Text {
+fn answer(key: RequestKey, body: [u8]) -> Text {
   {
     match protocol.parse(body) {
       :query(query) => run_query(query)
-      :command(command) => run_command(command)
+      :command(command) => database.change(
+        rules.no_caller(),
+        (state, _) => commands.run_once(edit state, key, body, command),
+      )
     }
   } catch e {
     match e {
@@ -54,9 +58,4 @@ fn run_query(query: Query) -> Text {
   state = database.state()
   tasks.limit_waits(query_time_limit, () => cores.compute(() => queries.run(state, query)))
     else "ERR busy"
-}
-
-fn run_command(command: Command) -> Text {
-  database.change(rules.no_caller(), (state, _) => commands.run(edit state, command))
-  "OK"
 }
