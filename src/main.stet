@@ -4,7 +4,7 @@
 // describes the protocol.
 import cli
 import error
-import net
+import net { LocalPort }
 import serving
 import system
 import tasks
@@ -66,7 +66,8 @@ fn main() {
   with saved_state.Store = database.open_in(data, saved_state.Options {}) {
     database.upkeep().run(() => {
       socket = net.listen_udp(options.listen.host, options.listen.port)
-      Console.line("listening on {options.listen}")
+      port = LocalPort.of_socket(socket) else fail error.other("the socket has no port")
+      Console.line("listening on {options.listen.line_with_port(port)}")
       serve(socket, tokens)
     })
   }

@@ -16,7 +16,7 @@ import ./state { database }
 // Nothing slows down guesses, so a token that's short enough to guess is never accepted.
 const min_token_size = 16
 
-const query_time_limit = 10s
+const query_time_limit = 30s
 
 // A datagram is `TOKEN ID BODY`. Returns none unless it has a terminal's token and an id. Its
 // sender may be forged, so any reply to a stranger could be aimed at someone else.
