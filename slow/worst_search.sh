@@ -1,0 +1,10 @@
+#!/bin/sh
+# Runs test/run.py with the slowest roster in all 10,000 rooms.
+# Usage: slow/worst_search.sh PROGRAM PORT
+set -e
+PROGRAM=$(realpath "$1")
+script=$(realpath "$(dirname "$0")/../test/run.py")
+folder=$(mktemp -d)
+trap 'rm -r "$folder"' EXIT
+cd "$folder"
+PROGRAM=$PROGRAM PORT=$2 BUSY_ROOMS=10000 "$script"
