@@ -29,6 +29,37 @@ pub Roster is store.Row
 // Changes that are made together, so that a trip can be moved again without first going back.
 pub data Amendment { end: Day?, undone: List<Exception>, added: List<Exception> }
 
+// ## What a roster means
+
+pub spec fn Contract.has_night(self, day: Int) -> Bool {
+  @start <= day <= @end and (day - @start) % (@on + @off) < @on
+}
+
+pub spec fn Exception.adds(self, day: Int) -> Bool {
+  self is :extra(nights) | :move(_, nights) and nights.first <= day <= nights.last
+}
+
+pub spec fn Exception.removes(self, day: Int, on: Int) -> Bool {
+  match self {
+    :leave(nights) => nights.first <= day <= nights.last
+    :move(trip, _) => trip <= day < trip + on
+    :extra(_) => false
+  }
+}
+
+pub spec fn Roster.adds(self, day: Int) -> Bool {
+  any exception in @exceptions { exception.adds(day) }
+}
+
+pub spec fn Roster.removes(self, day: Int) -> Bool {
+  any exception in @exceptions { exception.removes(day, @contract.on) }
+}
+
+// Whether the worker sleeps at the camp that night.
+pub spec fn Roster.has_night(self, day: Int) -> Bool {
+  @adds(day) or (@contract.has_night(day) and not @removes(day))
+}
+
 // ## Contracts
 
 // Returns none if it would end before it starts, or be too long.
@@ -42,6 +73,11 @@ fn Contract.begins_trip_on(self, day: Day) -> Bool {
 
 // Returns the cycle's first night on or after `from`.
 fn Contract.next_night(self, from: Int) -> Day? {
+  claim if result is some(found) { from <= found and @has_night(found) }
+  claim every other: Day {
+    if from <= other and @has_night(other) { result is some(found) and found <= other }
+  }
+
   if from > @end { return none }
   day = max(from, @start)
   days_into_cycle = (day - @start) % (@on + @off)
@@ -105,9 +141,19 @@ pub fn Roster.amended(self, amendment: Amendment) -> Roster {
 
 // Returns the worker's first night on or after `from`.
 pub fn Roster.next_night(self, from: Int) -> Day? {
+  claim if result is some(found) { from <= found and @has_night(found) }
+  claim every other: Day {
+    if from <= other and @has_night(other) { result is some(found) and found <= other }
+  }
+
   added = @next_added_night(from)
   var day = from
   loop {
+    invariant from <= day
+    invariant every other: Day {
+      if from <= other < day and @contract.has_night(other) { @removes(other) }
+    }
+
     night = @contract.next_night(day) else return added
     if added is some(sooner) and sooner <= night { return added }
     day = @absence_ends(night) else return night
@@ -117,8 +163,20 @@ pub fn Roster.next_night(self, from: Int) -> Day? {
 pub fn Roster.first_night(self) -> Day? { @next_night(Int.min_value()) }
 
 fn Roster.next_added_night(self, from: Int) -> Day? {
+  claim if result is some(found) { from <= found and @adds(found) }
+  claim every other: Day {
+    if from <= other and @adds(other) { result is some(found) and found <= other }
+  }
+
   var earliest: Day? = none
-  for exception in @exceptions {
+  for at, exception in @exceptions {
+    invariant if earliest is some(found) { from <= found and @adds(found) }
+    invariant every other: Day {
+      if from <= other and any done in @exceptions[..at] { done.adds(other) } {
+        earliest is some(found) and found <= other
+      }
+    }
+
     nights = exception.added_nights() else continue
     if from > nights.last { continue }
     night = max(from, nights.first)
@@ -129,6 +187,13 @@ fn Roster.next_added_night(self, from: Int) -> Day? {
 }
 
 fn Roster.absence_ends(self, night: Day) -> Int? {
+  claim (result is none) == not @removes(night)
+  claim if result is some(back) {
+    night < back and every other: Day {
+      if night <= other < back { @removes(other) }
+    }
+  }
+
   for exception in @exceptions {
     if exception.absence_ends(night, @contract.on) is some(day) { return day }
   }
