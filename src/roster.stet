@@ -60,6 +60,26 @@ pub spec fn Roster.has_night(self, day: Int) -> Bool {
   @adds(day) or (@contract.has_night(day) and not @removes(day))
 }
 
+pub spec fn Exception.touches(self, day: Int, on: Int) -> Bool { @adds(day) or @removes(day, on) }
+
+// Whatever happened to other trips, each day of this one is a whole number of cycles from the
+// start.
+pub proof fn trips_keep_their_dates(
+  roster: Roster,
+  trip_number: Size,
+  day_of_cycle: Size,
+  day: Day,
+) {
+  require day_of_cycle < roster.contract.on + roster.contract.off
+  require day
+    == roster.contract.start
+      + trip_number * (roster.contract.on + roster.contract.off)
+      + day_of_cycle
+  require every exception in roster.exceptions { not exception.touches(day, roster.contract.on) }
+
+  claim roster.has_night(day) == (day_of_cycle < roster.contract.on and day <= roster.contract.end)
+}
+
 // ## Contracts
 
 // Returns none if it would end before it starts, or be too long.
@@ -116,6 +136,10 @@ fn Exception.contradicts(self, other: Exception) -> Bool {
 // ## Rosters
 
 pub fn Roster.new(contract: Contract, take exceptions: List<Exception> = []) -> Roster {
+  claim if succeeds {
+    result.contract == contract and result.exceptions == old exceptions
+  }
+
   if exceptions.size > max_exceptions { fail Refusal.full("roster") }
   for at, exception in exceptions {
     if exception is :move(trip, _) and not contract.begins_trip_on(trip) {
@@ -129,6 +153,23 @@ pub fn Roster.new(contract: Contract, take exceptions: List<Exception> = []) -> 
 }
 
 pub fn Roster.amended(self, amendment: Amendment) -> Roster {
+  spec new_end = amendment.end else @contract.end
+
+  // **No shifting.** An amendment changes only the nights that it names.
+  claim if succeeds {
+    every day: Day {
+      if (day <= @contract.end) == (day <= new_end)
+          and not any exception in amendment.added { exception.touches(day, @contract.on) }
+          and not any exception in amendment.undone { exception.touches(day, @contract.on) } {
+        result.has_night(day) == @has_night(day)
+      }
+    }
+  }
+
+  claim if succeeds {
+    every exception in amendment.added { result.exceptions.has(exception) }
+  }
+
   if not amendment.undone.all(exception => @exceptions.has(exception)) {
     fail Refusal.no_such_exception
   }
