@@ -14,11 +14,19 @@ pub spec fn both_need_room(mine: Roster, theirs: Roster, cleaning: Int, day: Int
   needs_room(mine, cleaning, day) and needs_room(theirs, cleaning, day)
 }
 
+// Between any night of one worker and any night of the other, there's time to clean the room.
+pub spec fn keep_apart(mine: Roster, theirs: Roster, cleaning: Int) -> Bool {
+  every a: Day, b: Day {
+    if mine.has_night(a) and theirs.has_night(b) { a + cleaning < b or b + cleaning < a }
+  }
+}
+
 // Returns the first day on which both need the room, to sleep in it or to have it cleaned.
 //
 // Two nights clash if they're no more than `cleaning` days apart. Whichever worker is further
 // behind than that skips ahead, so there's about one step for each trip.
 pub fn first_clash(mine: Roster, theirs: Roster, cleaning: CleaningDays) -> Day? {
+  claim (result is none) == keep_apart(mine, theirs, cleaning)
   claim if result is some(found) { both_need_room(mine, theirs, cleaning, found) }
   claim every day: Int {
     if both_need_room(mine, theirs, cleaning, day) { result is some(found) and found <= day }

@@ -1,6 +1,6 @@
 // One room, and the rules for changing it. Other modules can't write its fields.
 import server/store
-import ./clash { CleaningDays }
+import ./clash { both_need_room, keep_apart, CleaningDays }
 import ./dates { Day }
 import ./names { Name }
 import ./refusal { Refusal }
@@ -27,15 +27,81 @@ pub type Room {
   pub readonly cleaning: CleaningDays,
   pub readonly occupants: List<Occupant> = [],
 }
+  // A new room has both of these properties, and no change loses either.
+  claim every method {
+    if (old self).is_never_shared() { @is_never_shared() }
+  }
+  claim every method {
+    if (old self).keeps_shifts_apart() { @keeps_shifts_apart() }
+  }
 
 pub Room is store.Row
 
-pub fn Room.new(wing: Wing, cleaning: CleaningDays) -> Room { Room { wing, cleaning } }
+// Nobody arrives to find someone else in the room, or before it has been cleaned after them.
+pub spec fn Room.is_never_shared(self) -> Bool {
+  every i in 0..@occupants.size {
+    every j in 0..i {
+      keep_apart(@occupants[i].roster, @occupants[j].roster, @cleaning)
+    }
+  }
+}
+
+pub spec fn Room.keeps_shifts_apart(self) -> Bool {
+  every occupant in @occupants { (occupant.shift is :night) == (@wing is :quiet) }
+}
+
+pub spec fn Room.clashes_on(self, roster: Roster, day: Int) -> Bool {
+  any occupant in @occupants { both_need_room(roster, occupant.roster, @cleaning, day) }
+}
+
+pub spec fn Room.is_free_for(self, roster: Roster) -> Bool {
+  every day: Int { not @clashes_on(roster, day) }
+}
+
+pub spec fn Room.has_first_clash(self, roster: Roster, first: Clash) -> Bool {
+  (any occupant in @occupants {
+    occupant.worker == first.worker
+      and both_need_room(roster, occupant.roster, @cleaning, first.day)
+  })
+    and every day: Int {
+      if @clashes_on(roster, day) { first.day <= day }
+    }
+}
+
+pub fn Room.new(wing: Wing, cleaning: CleaningDays) -> Room {
+  claim result.is_never_shared() and result.keeps_shifts_apart()
+
+  Room { wing, cleaning }
+}
 
 // Returns the roster's earliest clash with any occupant, or none if the room is free for it.
 pub fn Room.first_clash(self, roster: Roster) -> Clash? {
+  claim (result is none) == @is_free_for(roster)
+  claim if result is some(found) { @has_first_clash(roster, found) }
+  claim if result is none {
+    every occupant in @occupants { keep_apart(roster, occupant.roster, @cleaning) }
+  }
+
   var earliest: Clash? = none
-  for occupant in @occupants {
+  for at, occupant in @occupants {
+    invariant if earliest is some(found) {
+      any other in @occupants {
+        other.worker == found.worker and both_need_room(roster, other.roster, @cleaning, found.day)
+      }
+    }
+
+    invariant every other in @occupants[..at] {
+      every shared: Int {
+        if both_need_room(roster, other.roster, @cleaning, shared) {
+          earliest is some(found) and found.day <= shared
+        }
+      }
+    }
+
+    invariant if earliest is none {
+      every other in @occupants[..at] { keep_apart(roster, other.roster, @cleaning) }
+    }
+
     day = clash.first_clash(roster, occupant.roster, @cleaning) else continue
     earliest = earlier(earliest, Clash { day, worker: occupant.worker })
   }
@@ -44,6 +110,16 @@ pub fn Room.first_clash(self, roster: Roster) -> Clash? {
 }
 
 pub fn Room.book(edit self, take occupant: Occupant) {
+  claim succeeds
+    == ((old self).is_free_for(occupant.roster)
+      and (occupant.shift is :night) == (@wing is :quiet)
+      and (old @occupants).all(other => other.worker != occupant.worker)
+      and old @occupants.size < max_occupants)
+  claim @occupants == if succeeds { old @occupants + [occupant] } else { old @occupants }
+  claim if fails Refusal.clash(day, worker) {
+    @has_first_clash(occupant.roster, Clash { day, worker })
+  }
+
   if @occupants.any(other => other.worker == occupant.worker) { fail Refusal.already_booked }
   if not @wing.suits(occupant.shift) { fail Refusal.wrong_wing }
   if @first_clash(occupant.roster) is some(found) { fail Refusal.clash(found.day, found.worker) }
@@ -52,6 +128,13 @@ pub fn Room.book(edit self, take occupant: Occupant) {
 }
 
 pub fn Room.cancel(edit self, worker: Name) -> Occupant {
+  claim succeeds == (old @occupants).any(occupant => occupant.worker == worker)
+  claim if succeeds {
+    result.worker == worker and any at in 0..old @occupants.size {
+      result == (old @occupants)[at] and @occupants == (old @occupants).without(at)
+    }
+  }
+
   at = @occupants.find_where(occupant => occupant.worker == worker) else fail Refusal.not_booked
   @occupants.remove(at)
 }
@@ -59,6 +142,9 @@ pub fn Room.cancel(edit self, worker: Name) -> Occupant {
 // The amended roster has to fit as a new booking would, since someone else may have taken the
 // nights that it had given up.
 pub fn Room.amend(edit self, worker: Name, amendment: Amendment) {
+  claim if fails { identical(self, old self) }
+  claim every other in old @occupants { other.worker == worker or @occupants.has(other) }
+
   var changed = copy self
   occupant = changed.cancel(worker)
   changed.book(Occupant { ..occupant, roster: occupant.roster.amended(amendment) })
@@ -67,9 +153,17 @@ pub fn Room.amend(edit self, worker: Name, amendment: Amendment) {
 
 // Changes the room's wing and cleaning time, if everyone in it could still have booked it.
 pub fn Room.set_up(edit self, wing: Wing, cleaning: CleaningDays) {
+  claim @occupants == old @occupants
+  claim if fails { identical(self, old self) }
+  claim if succeeds { @wing == wing and @cleaning == cleaning }
+
   var changed = Room(wing, cleaning)
   var earliest: Clash? = none
-  for occupant in @occupants {
+  for at, occupant in @occupants {
+    invariant changed.occupants == @occupants[..at] and changed.keeps_shifts_apart()
+    invariant changed.wing == wing and changed.cleaning == cleaning
+    invariant if earliest is none { changed.is_never_shared() }
+
     if not wing.suits(occupant.shift) { fail Refusal.wrong_wing }
 
     // A later occupant may clash sooner, so all of them are compared before one is reported.
