@@ -34,6 +34,7 @@ pub fn first_clash(mine: Roster, theirs: Roster, cleaning: CleaningDays) -> Day?
 
   var my_night = try mine.first_night(), their_night = try theirs.first_night()
   loop {
+    decreases -my_night - their_night + 2 * 3_000_000  // Every Day is below three million.
     invariant mine.has_night(my_night) and theirs.has_night(their_night)
 
     // No night that was skipped is part of a clash.

@@ -190,6 +190,7 @@ pub fn Roster.next_night(self, from: Int) -> Day? {
   added = @next_added_night(from)
   var day = from
   loop {
+    decreases @contract.end - day
     invariant from <= day
     invariant every other: Day {
       if from <= other < day and @contract.has_night(other) { @removes(other) }

@@ -69,6 +69,8 @@ pub fn find(rooms: store.Table<Name, Room>, shift: Shift, roster: Roster) -> Fou
 
 // Returns none if the room fits throughout.
 fn partial_fit(name: Name, room: Room, roster: Roster) -> PartialFit? {
+  claim never panics
+  claim terminates
   claim (result is none) == room.is_free_for(roster)
   claim if result is some(fit) { fit.room == name and fit.is_true_of(room, roster) }
 
