@@ -68,6 +68,14 @@ pub spec fn Room.has_first_clash(self, roster: Roster, first: Clash) -> Bool {
     }
 }
 
+spec fn overlap_on(occupants: [Occupant], cleaning: Int, day: Int) -> Bool {
+  any i in 0..occupants.size {
+    any j in 0..i {
+      both_need_room(occupants[i].roster, occupants[j].roster, cleaning, day)
+    }
+  }
+}
+
 pub fn Room.new(wing: Wing, cleaning: CleaningDays) -> Room {
   claim result.is_never_shared() and result.keeps_shifts_apart()
 
@@ -156,6 +164,11 @@ pub fn Room.set_up(edit self, wing: Wing, cleaning: CleaningDays) {
   claim @occupants == old @occupants
   claim if fails { identical(self, old self) }
   claim if succeeds { @wing == wing and @cleaning == cleaning }
+  claim if fails Refusal.clash(day, _) {
+    overlap_on(@occupants, cleaning, day) and every other: Int {
+      if overlap_on(@occupants, cleaning, other) { day <= other }
+    }
+  }
 
   var changed = Room(wing, cleaning)
   var earliest: Clash? = none
@@ -163,6 +176,12 @@ pub fn Room.set_up(edit self, wing: Wing, cleaning: CleaningDays) {
     invariant changed.occupants == @occupants[..at] and changed.keeps_shifts_apart()
     invariant changed.wing == wing and changed.cleaning == cleaning
     invariant if earliest is none { changed.is_never_shared() }
+    invariant if earliest is some(found) { overlap_on(@occupants, cleaning, found.day) }
+    invariant every day: Int {
+      if overlap_on(@occupants[..at], cleaning, day) {
+        earliest is some(found) and found.day <= day
+      }
+    }
 
     if not wing.suits(occupant.shift) { fail Refusal.wrong_wing }
 
