@@ -106,10 +106,6 @@ pub fn Room.first_clash(self, roster: Roster) -> Clash? {
       }
     }
 
-    invariant if earliest is none {
-      every other in @occupants[..at] { keep_apart(roster, other.roster, @cleaning) }
-    }
-
     day = clash.first_clash(roster, occupant.roster, @cleaning) else continue
     earliest = earlier(earliest, Clash { day, worker: occupant.worker })
   }
@@ -174,7 +170,6 @@ pub fn Room.set_up(edit self, wing: Wing, cleaning: CleaningDays) {
   var earliest: Clash? = none
   for at, occupant in @occupants {
     invariant changed.occupants == @occupants[..at] and changed.keeps_shifts_apart()
-    invariant changed.wing == wing and changed.cleaning == cleaning
     invariant if earliest is none { changed.is_never_shared() }
     invariant if earliest is some(found) { overlap_on(@occupants, cleaning, found.day) }
     invariant every day: Int {

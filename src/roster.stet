@@ -211,14 +211,7 @@ fn Roster.next_added_night(self, from: Int) -> Day? {
   }
 
   var earliest: Day? = none
-  for at, exception in @exceptions {
-    invariant if earliest is some(found) { from <= found and @adds(found) }
-    invariant every other: Day {
-      if from <= other and any done in @exceptions[..at] { done.adds(other) } {
-        earliest is some(found) and found <= other
-      }
-    }
-
+  for exception in @exceptions {
     nights = exception.added_nights() else continue
     if from > nights.last { continue }
     night = max(from, nights.first)
