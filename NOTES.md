@@ -25,3 +25,21 @@ SPEC.md is a brief, so these were decided here. Each says what the program does 
 4. Nobody arrives to find their room taken or uncleaned, whatever was booked or changed since.
 5. A night worker is only ever put in a quiet wing.
 6. A change that was confirmed is never lost, and a datagram that arrives twice is acted on once.
+
+## Other rules
+- Extra nights and moved trips count even if they're outside the contract's dates. Shortening a
+  contract leaves them in place.
+- Only a trip of the contract can be moved, so a contract can't be shortened to end before the usual
+  first night of a moved trip until that move is undone.
+- Leave can't overlap extra nights or the new nights of a moved trip, and a trip can't have two
+  moves. To replace an exception, undo it and add the new one in the same AMEND.
+- An undo has to name an exception exactly as it was given.
+- A worker has at most one booking in a room, but may have others in other rooms, even for the same
+  nights. Names are case-sensitive.
+- The server doesn't use today's date. A finished booking stays until it's canceled, and counts
+  toward the room's quota and against a longer cleaning time.
+- A room with 100 bookings is still offered if it's free. Booking it gets `ERR full room`.
+- Among partial fits that are equally long, the later clash wins, and then the first name.
+- Each page of rooms is a new search, so `count` can change between pages.
+- A refusal that depends on the camp is remembered like any other reply. To try again after the
+  camp has changed, use a new ID.

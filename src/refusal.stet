@@ -8,15 +8,15 @@ pub type Refusal =
   | bad(field: Text)  // It's malformed, out of range or given twice.
   | unknown_field
   | not_a_trip(day: Day)  // A move names a day on which no trip begins.
-  | contradiction
+  | contradiction         // Leave overlaps nights that were added, or a trip is moved twice.
   | no_such_exception
   | no_such_room
-  | occupied
-  | already_booked
+  | occupied        // The room can't be removed, because it has bookings.
+  | already_booked  // The worker has a booking in that room.
   | not_booked
   | wrong_wing
   | clash(day: Day, worker: Name)
-  | full(what: Text)
+  | full(what: Text)  // The camp, the room or the roster has reached its quota.
 
 pub fn Refusal.reply(self) -> Text {
   match self {
