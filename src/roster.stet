@@ -80,6 +80,45 @@ pub proof fn trips_keep_their_dates(
   claim roster.has_night(day) == (day_of_cycle < roster.contract.on and day <= roster.contract.end)
 }
 
+// ## Which rosters and amendments are accepted
+
+spec fn Exception.is_leave_during(self, other: Exception) -> Bool {
+  self is :leave(away)
+    and other is :extra(here) | :move(_, here)
+    and max(away.first, here.first) <= min(away.last, here.last)
+}
+
+spec fn can_both_be_meant(a: Exception, b: Exception) -> Bool {
+  not a.is_leave_during(b)
+    and not b.is_leave_during(a)
+    and not (a is :move(trip, _) and b is :move(other_trip, _) and trip == other_trip)
+}
+
+// A trip begins on a night of the contract that's a whole number of cycles from its start.
+spec fn Exception.suits(self, on: Int, off: Int, start: Int, end: Int) -> Bool {
+  if self is :move(trip, _) {
+    start <= trip <= end and on + off > 0 and (trip - start) % (on + off) == 0
+  }
+}
+
+// The limits are README.md's, and are written out so that a change to a constant is noticed.
+spec fn is_allowed(on: Int, off: Int, start: Int, end: Int, exceptions: [Exception]) -> Bool {
+  start <= end < start + 3_660
+    and exceptions.size <= 100
+    and (every exception in exceptions { exception.suits(on, off, start, end) })
+    and every i in 0..exceptions.size {
+      every j in 0..i { can_both_be_meant(exceptions[i], exceptions[j]) }
+    }
+}
+
+pub spec fn Roster.allows(self, amendment: Amendment) -> Bool {
+  staying = @exceptions.filter(exception => not amendment.undone.has(exception))
+  arriving = amendment.added.filter(exception => not staying.has(exception))
+  end = amendment.end else @contract.end
+  (every exception in amendment.undone { @exceptions.has(exception) })
+    and is_allowed(@contract.on, @contract.off, @contract.start, end, staying + arriving)
+}
+
 // ## Contracts
 
 // Returns none if it would end before it starts, or be too long.
@@ -136,6 +175,8 @@ fn Exception.contradicts(self, other: Exception) -> Bool {
 // ## Rosters
 
 pub fn Roster.new(contract: Contract, take exceptions: List<Exception> = []) -> Roster {
+  claim succeeds
+    == is_allowed(contract.on, contract.off, contract.start, contract.end, old exceptions)
   claim if succeeds {
     result.contract == contract and result.exceptions == old exceptions
   }
@@ -166,8 +207,21 @@ pub fn Roster.amended(self, amendment: Amendment) -> Roster {
     }
   }
 
+  // All of it takes effect: the new end, what it undoes and what it adds.
+  claim succeeds == @allows(amendment)
   claim if succeeds {
-    every exception in amendment.added { result.exceptions.has(exception) }
+    result.contract.end == new_end
+      and result.contract.start == @contract.start
+      and result.contract.on == @contract.on
+      and result.contract.off == @contract.off
+  }
+
+  claim if succeeds {
+    every exception: Exception {
+      result.exceptions.has(exception)
+        == (amendment.added.has(exception)
+          or (@exceptions.has(exception) and not amendment.undone.has(exception)))
+    }
   }
 
   if not amendment.undone.all(exception => @exceptions.has(exception)) {
