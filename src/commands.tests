@@ -68,6 +68,17 @@ test "a contract is extended only while the room is free" {
   expect send(edit state, "AMEND room=A1 worker=ann end=2027-02-28") == "ERR bad end"
 }
 
+test "a later end takes its nights, and an earlier one gives them up" {
+  var state = camp_with_ann()
+  guest = "BOOK room=A1 worker=guest shift=day cycle=1/0 start=2028-01-03 end=2028-01-04"
+  expect send(edit state, "AMEND room=A1 worker=ann end=2028-01-30") == "OK"
+  expect send(edit state, "SHOW room=A1 worker=ann")
+    == "OK shift=day cycle=8/6 start=2027-03-01 end=2028-01-30"
+  expect send(edit state, guest) == "ERR clash date=2028-01-03 with=ann"
+  expect send(edit state, "AMEND room=A1 worker=ann end=2028-01-02") == "OK"
+  expect send(edit state, guest) == "OK"
+}
+
 test "a contract can't end before a trip that's still moved" {
   var state = camp_with_ann()
   move = "move=2027-03-15:2027-03-16..2027-03-23"

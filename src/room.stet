@@ -27,15 +27,25 @@ pub type Room {
   pub readonly cleaning: CleaningDays,
   pub readonly occupants: List<Occupant> = [],
 }
-  // A new room has both of these properties, and no change loses either.
+  // A new room has all of these properties, and no change loses any.
   claim every method {
     if (old self).is_never_shared() { @is_never_shared() }
   }
   claim every method {
     if (old self).keeps_shifts_apart() { @keeps_shifts_apart() }
   }
+  claim every method {
+    if (old self).books_each_worker_once() { @books_each_worker_once() }
+  }
+  claim every method {
+    if (old self).is_within_quota() { @is_within_quota() }
+  }
 
 pub Room is store.Row
+
+pub spec fn Room.is_valid(self) -> Bool {
+  @is_never_shared() and @keeps_shifts_apart() and @books_each_worker_once() and @is_within_quota()
+}
 
 // Nobody arrives to find someone else in the room, or before it has been cleaned after them.
 pub spec fn Room.is_never_shared(self) -> Bool {
@@ -49,6 +59,15 @@ pub spec fn Room.is_never_shared(self) -> Bool {
 pub spec fn Room.keeps_shifts_apart(self) -> Bool {
   every occupant in @occupants { (occupant.shift is :night) == (@wing is :quiet) }
 }
+
+// So a worker's name picks out one booking, and canceling it leaves them none in the room.
+pub spec fn Room.books_each_worker_once(self) -> Bool {
+  every i in 0..@occupants.size {
+    every j in 0..i { @occupants[i].worker != @occupants[j].worker }
+  }
+}
+
+pub spec fn Room.is_within_quota(self) -> Bool { @occupants.size <= 100 }
 
 pub spec fn Room.clashes_on(self, roster: Roster, day: Int) -> Bool {
   any occupant in @occupants { both_need_room(roster, occupant.roster, @cleaning, day) }
@@ -68,6 +87,40 @@ pub spec fn Room.has_first_clash(self, roster: Roster, first: Clash) -> Bool {
     }
 }
 
+// Whether anyone but `worker` needs the room on a day when the roster does.
+pub spec fn Room.others_clash_on(self, worker: Name, roster: Roster, day: Int) -> Bool {
+  any other in @occupants {
+    other.worker != worker and both_need_room(roster, other.roster, @cleaning, day)
+  }
+}
+
+pub spec fn Room.can_amend(self, worker: Name, amendment: Amendment) -> Bool {
+  any occupant in @occupants {
+    occupant.worker == worker
+      and occupant.roster.amended(amendment) returns roster
+      and every day: Int { not @others_clash_on(worker, roster, day) }
+  }
+}
+
+// Everyone in the room would still be in the right wing, with time to clean between their stays.
+pub spec fn Room.can_set_up(self, wing: Wing, cleaning: Int) -> Bool {
+  (every occupant in @occupants { (occupant.shift is :night) == (wing is :quiet) })
+    and every i in 0..@occupants.size {
+      every j in 0..i {
+        keep_apart(@occupants[i].roster, @occupants[j].roster, cleaning)
+      }
+    }
+}
+
+// The worker's booking has the amended roster, and nothing else differs but the bookings' order.
+pub spec fn Room.is_amended(self, was: Room, worker: Name, amendment: Amendment) -> Bool {
+  @wing == was.wing and @cleaning == was.cleaning and any at, occupant in was.occupants {
+    occupant.worker == worker
+      and occupant.roster.amended(amendment) returns roster
+      and @occupants == was.occupants.without(at) + [Occupant { ..occupant, roster }]
+  }
+}
+
 spec fn overlap_on(occupants: [Occupant], cleaning: Int, day: Int) -> Bool {
   any i in 0..occupants.size {
     any j in 0..i {
@@ -77,7 +130,7 @@ spec fn overlap_on(occupants: [Occupant], cleaning: Int, day: Int) -> Bool {
 }
 
 pub fn Room.new(wing: Wing, cleaning: CleaningDays) -> Room {
-  claim result.is_never_shared() and result.keeps_shifts_apart()
+  claim result.is_valid()
 
   Room { wing, cleaning }
 }
@@ -133,6 +186,7 @@ pub fn Room.book(edit self, take occupant: Occupant) {
 
 pub fn Room.cancel(edit self, worker: Name) -> Occupant {
   claim succeeds == (old @occupants).any(occupant => occupant.worker == worker)
+  claim if fails { identical(self, old self) }
   claim if succeeds {
     result.worker == worker and any at in 0..old @occupants.size {
       result == (old @occupants)[at] and @occupants == (old @occupants).without(at)
@@ -146,17 +200,54 @@ pub fn Room.cancel(edit self, worker: Name) -> Occupant {
 // The amended roster has to fit as a new booking would, since someone else may have taken the
 // nights that it had given up.
 pub fn Room.amend(edit self, worker: Name, amendment: Amendment) {
-  claim if fails { identical(self, old self) }
+  spec was = old self
+  claim if fails { identical(self, was) }
+  claim if succeeds { @is_amended(was, worker, amendment) }
   claim every other in old @occupants { other.worker == worker or @occupants.has(other) }
+  claim if was.is_valid() { succeeds == was.can_amend(worker, amendment) }
+  claim if was.is_valid() and fails Refusal.clash(day, named) {
+    any occupant in was.occupants {
+      occupant.worker == worker
+        and occupant.roster.amended(amendment) returns roster
+        and (any other in was.occupants {
+          other.worker == named
+            and named != worker
+            and both_need_room(roster, other.roster, @cleaning, day)
+        })
+        and every other: Int {
+          if was.others_clash_on(worker, roster, other) { day <= other }
+        }
+    }
+  }
 
   var changed = copy self
   occupant = changed.cancel(worker)
-  changed.book(Occupant { ..occupant, roster: occupant.roster.amended(amendment) })
+  prove if was.is_valid() {
+    every other in was.occupants {
+      if other.worker == worker { other == occupant } else { changed.occupants.has(other) }
+    }
+  }
+
+  prove if was.is_valid() {
+    every other in changed.occupants { other.worker != worker and was.occupants.has(other) }
+  }
+
+  prove was.occupants.has(occupant)
+
+  roster = occupant.roster.amended(amendment)
+  prove if was.is_valid() {
+    every day: Int {
+      changed.clashes_on(roster, day) == was.others_clash_on(worker, roster, day)
+    }
+  }
+
+  changed.book(Occupant { ..occupant, roster })
   self = changed
 }
 
 // Changes the room's wing and cleaning time, if everyone in it could still have booked it.
 pub fn Room.set_up(edit self, wing: Wing, cleaning: CleaningDays) {
+  claim succeeds == (old self).can_set_up(wing, cleaning)
   claim @occupants == old @occupants
   claim if fails { identical(self, old self) }
   claim if succeeds { @wing == wing and @cleaning == cleaning }
