@@ -19,9 +19,23 @@ pub State is store.Tables
 pub const database = saved_state.Database<State>.new()
 
 pub State is saved_state.Stored {
-  // Every rule is about one room, so the Room type keeps it.
-  fn rules(_before: State, _after: State, edit _tx: saved_state.Tx) {}
+  // This is proved of every change that's saved, including those that are added later. It isn't
+  // also tested as the server runs, since that would compare every pair of a room's occupants.
+  fn rules(before: State, after: State, edit tx: saved_state.Tx) {
+    if not tx.skips_proof {
+      proved require if before.is_valid() { after.is_valid() }
+    }
+  }
 }
+
+pub spec fn State.is_valid(self) -> Bool {
+  every name: Name {
+    if @rooms.row(name) is some(room) { room.is_valid() }
+  }
+}
+
+// The store begins with the fields' defaults.
+pub proof fn new_camp_is_valid() { claim State {}.is_valid() }
 
 pub fn State.new() -> State { State {} }
 
