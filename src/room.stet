@@ -94,6 +94,13 @@ pub spec fn Room.others_clash_on(self, worker: Name, roster: Roster, day: Int) -
   }
 }
 
+pub spec fn Room.can_book(self, occupant: Occupant) -> Bool {
+  @is_free_for(occupant.roster)
+    and (occupant.shift is :night) == (@wing is :quiet)
+    and (every other in @occupants { other.worker != occupant.worker })
+    and @occupants.size < 100
+}
+
 pub spec fn Room.can_amend(self, worker: Name, amendment: Amendment) -> Bool {
   any occupant in @occupants {
     occupant.worker == worker
@@ -112,12 +119,45 @@ pub spec fn Room.can_set_up(self, wing: Wing, cleaning: Int) -> Bool {
     }
 }
 
+pub spec fn Room.is_booked(self, was: Room, occupant: Occupant) -> Bool {
+  @wing == was.wing and @cleaning == was.cleaning and @occupants == was.occupants + [occupant]
+}
+
+pub spec fn Room.is_canceled(self, was: Room, worker: Name) -> Bool {
+  @wing == was.wing and @cleaning == was.cleaning and any at, occupant in was.occupants {
+    occupant.worker == worker and @occupants == was.occupants.without(at)
+  }
+}
+
 // The worker's booking has the amended roster, and nothing else differs but the bookings' order.
 pub spec fn Room.is_amended(self, was: Room, worker: Name, amendment: Amendment) -> Bool {
   @wing == was.wing and @cleaning == was.cleaning and any at, occupant in was.occupants {
     occupant.worker == worker
       and occupant.roster.amended(amendment) returns roster
       and @occupants == was.occupants.without(at) + [Occupant { ..occupant, roster }]
+  }
+}
+
+// Whether that's the amended roster's earliest clash with anyone else in the room.
+pub spec fn Room.would_first_clash(self, worker: Name, amendment: Amendment, first: Clash) -> Bool {
+  any occupant in @occupants {
+    occupant.worker == worker
+      and occupant.roster.amended(amendment) returns roster
+      and (any other in @occupants {
+        other.worker == first.worker
+          and other.worker != worker
+          and both_need_room(roster, other.roster, @cleaning, first.day)
+      })
+      and every day: Int {
+        if @others_clash_on(worker, roster, day) { first.day <= day }
+      }
+  }
+}
+
+// Whether that's the earliest day on which two occupants would clash, with this cleaning time.
+pub spec fn Room.would_first_overlap(self, cleaning: Int, first: Int) -> Bool {
+  overlap_on(@occupants, cleaning, first) and every day: Int {
+    if overlap_on(@occupants, cleaning, day) { first <= day }
   }
 }
 
@@ -167,11 +207,7 @@ pub fn Room.first_clash(self, roster: Roster) -> Clash? {
 }
 
 pub fn Room.book(edit self, take occupant: Occupant) {
-  claim succeeds
-    == ((old self).is_free_for(occupant.roster)
-      and (occupant.shift is :night) == (@wing is :quiet)
-      and (old @occupants).all(other => other.worker != occupant.worker)
-      and old @occupants.size < max_occupants)
+  claim succeeds == (old self).can_book(occupant)
   claim @occupants == if succeeds { old @occupants + [occupant] } else { old @occupants }
   claim if fails Refusal.clash(day, worker) {
     @has_first_clash(occupant.roster, Clash { day, worker })
@@ -206,18 +242,7 @@ pub fn Room.amend(edit self, worker: Name, amendment: Amendment) {
   claim every other in old @occupants { other.worker == worker or @occupants.has(other) }
   claim if was.is_valid() { succeeds == was.can_amend(worker, amendment) }
   claim if was.is_valid() and fails Refusal.clash(day, named) {
-    any occupant in was.occupants {
-      occupant.worker == worker
-        and occupant.roster.amended(amendment) returns roster
-        and (any other in was.occupants {
-          other.worker == named
-            and named != worker
-            and both_need_room(roster, other.roster, @cleaning, day)
-        })
-        and every other: Int {
-          if was.others_clash_on(worker, roster, other) { day <= other }
-        }
-    }
+    was.would_first_clash(worker, amendment, Clash { day, worker: named })
   }
 
   var changed = copy self
@@ -251,11 +276,7 @@ pub fn Room.set_up(edit self, wing: Wing, cleaning: CleaningDays) {
   claim @occupants == old @occupants
   claim if fails { identical(self, old self) }
   claim if succeeds { @wing == wing and @cleaning == cleaning }
-  claim if fails Refusal.clash(day, _) {
-    overlap_on(@occupants, cleaning, day) and every other: Int {
-      if overlap_on(@occupants, cleaning, other) { day <= other }
-    }
-  }
+  claim if fails Refusal.clash(day, _) { @would_first_overlap(cleaning, day) }
 
   var changed = Room(wing, cleaning)
   var earliest: Clash? = none
