@@ -68,6 +68,29 @@ pub spec fn first_clashes_at(state: State, command: Command, first: Clash) -> Bo
 
 // Returns the reply. `request` is the text that the command was read from.
 pub fn run_once(edit state: State, key: RequestKey, request: [u8], command: Command) -> Text {
+  spec was = old state
+  spec is_new = not was.receipts.knows(key)
+
+  // A repeat changes nothing, and gets the first reply.
+  claim if not is_new { identical(state, was) }
+  claim every reply: Text {
+    if was.receipts.holds(key, request, reply) { result == reply }
+  }
+
+  // A new command gets OK exactly when it has been carried out, and its reply is remembered.
+  claim if is_new and was.is_valid() { (result == "OK") == is_acceptable(was, command) }
+  claim if is_new {
+    if result == "OK" {
+      is_carried_out(command, was, state)
+    } else {
+      identical(state.rooms, was.rooms)
+    }
+  }
+
+  claim if is_new and was.is_valid() {
+    state.receipts.holds(key, request, result) and state.receipts.ends_with(key)
+  }
+
   if state.receipts.reply_to_repeat(key, request) is some(reply) { return reply }
   reply = run(edit state, command) catch refusal { refusal.reply() }
   state.receipts.add(key, request, reply)

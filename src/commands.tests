@@ -122,3 +122,25 @@ test "a room and the camp each have a quota" {
   expect send(edit state, "ROOM room=B1 wing=quiet cleaning=0") == "ERR full camp"
   expect send(edit state, "ROOM room=A2 wing=quiet cleaning=0") == "OK"
 }
+
+fn send_once(edit state: State, id: Name, request: Str) -> Text {
+  :command(command) = protocol.parse(request) else panic("it's a command")
+  run_once(edit state, ("desk", id), request, command)
+}
+
+test "a late copy isn't run while it's among the last 100,000 commands" {
+  var state = camp_after(["ROOM room=A1 wing=ordinary cleaning=1"])
+  booking = "BOOK room=A1 worker=ann {ann}"
+  expect send_once(edit state, "first", booking) == "OK"
+  expect send_once(edit state, "second", "CANCEL room=A1 worker=ann") == "OK"
+  for i in 3..=100_000 {
+    _ = run_once(edit state, ("gate", "r{i}"), "", :remove_room("B1"))
+  }
+
+  expect send_once(edit state, "first", booking) == "OK"
+  expect state.room("A1").occupants.is_empty()
+
+  // The next command pushes out the first receipt, so the receipts don't grow without limit.
+  expect send_once(edit state, "last", "REMOVE room=A1") == "OK"
+  expect send_once(edit state, "first", booking) == "ERR no_such_room"
+}

@@ -19,6 +19,8 @@ pub type Refusal =
   | full(what: Text)  // The camp, the room or the roster has reached its quota.
 
 pub fn Refusal.reply(self) -> Text {
+  claim result.starts_with("ERR ")
+
   match self {
     :unknown_command => "ERR unknown_command"
     :missing(field) => "ERR missing {field}"

@@ -24,12 +24,18 @@ pub State is saved_state.Stored {
   fn rules(before: State, after: State, edit tx: saved_state.Tx) {
     if not tx.skips_proof {
       proved require if before.is_valid() { after.is_valid() }
+
+      // Every change leaves a receipt, and the last 100,000 are kept, as README.md promises.
+      proved require if before.is_valid() {
+        after.receipts.keeps_last(100_000, before.receipts)
+          or (identical(after.rooms, before.rooms) and identical(after.receipts, before.receipts))
+      }
     }
   }
 }
 
 pub spec fn State.is_valid(self) -> Bool {
-  every name: Name {
+  @receipts.is_valid() and every name: Name {
     if @rooms.row(name) is some(room) { room.is_valid() }
   }
 }
