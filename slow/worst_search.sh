@@ -1,5 +1,5 @@
 #!/bin/sh
-# Runs test/run.py with the slowest roster in all 10,000 rooms.
+# Runs test/run.py with the slowest roster in all 10,000 rooms, and tries a search's time limit.
 # Usage: slow/worst_search.sh PROGRAM PORT
 set -e
 PROGRAM=$(realpath "$1")

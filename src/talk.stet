@@ -55,6 +55,12 @@ fn answer(key: RequestKey, body: [u8]) -> Text {
 
 // It reads the camp as it was at one moment, and other requests are served in the meantime.
 fn run_query(query: Query) -> Text {
+  // A search that didn't finish is never passed off as an answer.
+  claim if succeeds {
+    result == "ERR busy"
+      or any queries.run(_, asked) returned reply { asked == query and reply == result }
+  }
+
   state = database.state()
   tasks.limit_waits(query_time_limit, () => cores.compute(() => queries.run(state, query)))
     else "ERR busy"

@@ -6,6 +6,7 @@ The test runner starts this in an empty folder, and sets PROGRAM and PORT.
 import datetime
 import itertools
 import os
+import signal
 import socket
 import subprocess
 import time
@@ -89,6 +90,19 @@ def check_full_camp():
     )
 
 
+def check_time_limit(server):
+    """Suspends the server in the middle of a search, to use up the search's 30 s."""
+    for seconds, expected in [(10, f"FREE count={BUSY} "), (31, "ERR busy")]:
+        with ThreadPoolExecutor(1) as pool:
+            search = pool.submit(ask, f"FIND {every_other_night(1, leaves=100)}")
+            time.sleep(0.5)
+            assert not search.done(), "the search is too quick for this check"
+            server.send_signal(signal.SIGSTOP)
+            time.sleep(seconds)
+            server.send_signal(signal.SIGCONT)
+            assert search.result().startswith(expected), f"{seconds} s gave {search.result()[:200]}"
+
+
 def check_full_room():
     def scattered_nights(first):
         words = [f"shift=day cycle=1/299 start={date(first)} end={date(first)}"]
@@ -115,6 +129,8 @@ def check_largest_datagrams():
 server = start()
 try:
     check_full_camp()
+    if BUSY == len(ROOMS):
+        check_time_limit(server)
     check_full_room()
     check_largest_datagrams()
     assert launch(0).wait(30) == 3, "a second server mustn't open the same data"
