@@ -8,10 +8,24 @@ import net { LocalPort }
 import serving
 import system
 import tasks
+import server/auth
 import server/config
 import server/saved_state
 import ./state { database }
 import ./talk
+
+// The camp is only read or changed for a datagram whose token has been accepted.
+claim before saved_state.Database.state(_) inside talk.reply_to {
+  auth.verify_token_text returned some(_)
+}
+
+claim before saved_state.Database.change(_, _, _) inside talk.reply_to {
+  auth.verify_token_text returned some(_)
+}
+
+// Nothing is sent but the reply to such a datagram.
+claim never uses Udp.reply except [respond]
+claim never uses Udp.send
 
 // This is the most that UDP can carry, so no request is dropped for its size.
 const max_datagram_size = 65_535
@@ -41,17 +55,25 @@ fn next_datagram(socket: net.Socket) -> tasks.Next<Datagram> {
   }
 }
 
+fn respond(socket: net.Socket, datagram: Datagram, tokens: config.Tokens) {
+  claim before Udp.reply(_, receiver, sent) {
+    identical(receiver, datagram.sender) and any talk.reply_to(request, _) returned some(reply) {
+      request == datagram.bytes and sent == reply.bytes
+    }
+  }
+
+  reply = talk.reply_to(datagram.bytes, tokens) else return
+
+  // If the reply is lost, the terminal sends its request again.
+  _ = Udp.reply(socket, datagram.sender, reply)
+}
+
 fn serve(socket: net.Socket, tokens: config.Tokens) {
   tasks.workers<Datagram>(
     max_tasks: max_requests_at_once,
     limits: tasks.request_limits,
     () => next_datagram(socket),
-    datagram => {
-      reply = talk.reply_to(datagram.bytes, tokens) else return
-
-      // If the reply is lost, the terminal sends its request again.
-      _ = Udp.reply(socket, datagram.sender, reply)
-    },
+    datagram => respond(socket, datagram, tokens),
   )
 }
 

@@ -1,7 +1,8 @@
 // These tests run the real main on a simulated network, disk and clock.
 import tasks
 import server/scenarios {
-  checkpoint, power_loss, start, send_sigterm, set_disk_fault, udp_connect_to, wait, write_bytes,
+  checkpoint, count_writes_containing, power_loss, start, send_sigterm, set_disk_fault,
+  udp_connect_to, wait, write_bytes,
 }
 
 with scenarios
@@ -103,6 +104,26 @@ test "a late copy of a command gets the first reply and does nothing, even after
     expect send("new-socket", "{token_of("desk")} r1 {book_ann}\n") == "r1 OK"
     expect ask("desk", "r2 {book_bob}") == "r2 {clash}"
     expect workers_in_room() == ""
+  })
+}
+
+test "a token is never logged, saved or sent back" {
+  with_room(() => {
+    since = checkpoint()
+    secret = "0123456789abcdef"
+    var replies = [book_ann, "HELLO", "SHOW room=A1", "ROOMS {secret}", "ROOMS {secret}=1"].map(
+      request => ask("desk", "r1 {request}")
+    )
+    replies.push(ask("mistyped", "r2 {book_ann}"))
+    set_disk_fault(:full)
+    replies.push(ask("desk", "r3 CANCEL room=A1 worker=ann"))
+
+    // These show that each search below can find something.
+    expect replies.has("r3 ERR down") and since.was_logged("can't save")
+    expect count_writes_containing("ann") > 0
+
+    expect not replies.any(reply => reply.contains(secret))
+    expect not since.was_logged(secret) and count_writes_containing(secret) == 0
   })
 }
 

@@ -5,13 +5,14 @@ import tasks
 import server/auth
 import server/config
 import server/rules
+import server/saved_state
 import ./commands
 import ./names { Name }
 import ./protocol { Query }
 import ./queries
 import ./receipts { RequestKey }
 import ./refusal { Refusal }
-import ./state { database }
+import ./state { database, State }
 
 // Nothing slows down guesses, so a token that's short enough to guess is never accepted.
 const min_token_size = 16
@@ -21,6 +22,11 @@ const query_time_limit = 30s
 // A datagram is `TOKEN ID BODY`. Returns none unless it has a terminal's token and an id. Its
 // sender may be forged, so any reply to a stranger could be aimed at someone else.
 pub fn reply_to(datagram: [u8], tokens: config.Tokens) -> Text? {
+  claim if result is not none { auth.verify_token_text returned some(_) }
+  claim before auth.verify_token_text(given, known) {
+    given.bytes == datagram.cut(' ').0 and given.size >= 16 and identical(known, tokens)
+  }
+
   (token, rest) = datagram.cut(' ')
   terminal = try terminal_with(try token.utf8(), tokens)
   (id_word, body) = (try rest).cut(' ')
@@ -34,6 +40,24 @@ fn terminal_with(token: Str, tokens: config.Tokens) -> Text? {
 }
 
 fn answer(key: RequestKey, body: [u8]) -> Text {
+  // A command gets either "ERR down", or the reply of a change that the store has saved.
+  claim if protocol.parse(body) returns :command(_) {
+    result == "ERR down"
+      or any saved_state.Database<State>.change<Text>(_, _, _) returned reply { reply == result }
+  }
+
+  claim if protocol.parse(body) returns :query(query) {
+    run_query failed _
+      or any run_query(asked) returned reply { identical(asked, query) and reply == result }
+  }
+
+  claim before commands.run_once(_, given_key, request, command) {
+    given_key == key
+      and request == body
+      and protocol.parse(body) returns :command(parsed)
+      and identical(parsed, command)
+  }
+
   {
     match protocol.parse(body) {
       :query(query) => run_query(query)

@@ -126,8 +126,22 @@ def check_largest_datagrams():
     expect("ROOMS" + " a=" * 21_000, "ERR unknown_field")
 
 
+def check_strangers():
+    with socket.socket(socket.AF_INET, socket.SOCK_DGRAM) as stranger:
+        stranger.settimeout(0.5)
+        stranger.connect(("127.0.0.1", PORT))
+        for datagram in [b"", b"\xff" * 65_507, f"{TOKEN[:-1]} 1 ROOMS".encode()]:
+            stranger.send(datagram)
+        expect("SHOW room=none", "ERR no_such_room")
+        try:
+            raise AssertionError(f"a stranger got {stranger.recv(200)}")
+        except socket.timeout:
+            pass
+
+
 server = start()
 try:
+    check_strangers()
     check_full_camp()
     if BUSY == len(ROOMS):
         check_time_limit(server)
