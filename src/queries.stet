@@ -5,13 +5,27 @@ import ./protocol { Query }
 import ./refusal { Refusal }
 import ./room { Room }
 import ./roster { Contract, Roster }
-import ./search { Found }
+import ./search { is_for, Found }
 import ./state { State }
 
 // With the longest names, a page still fits in one Ethernet frame.
 const rooms_per_page = 25
 
 pub fn run(state: State, query: Query) -> Text {
+  // A search says FREE exactly if a room is free, and NONE exactly if none is for that shift.
+  claim if query is :find(shift, roster, _) {
+    succeeds
+      and result.starts_with("FREE ") == any name: Name {
+        state.rooms.row(name) is some(room) and is_for(room, shift) and room.is_free_for(roster)
+      }
+  }
+
+  claim if query is :find(shift, _, _) {
+    succeeds
+      and (result == "NONE")
+        == not any name: Name { state.rooms.row(name) is some(room) and is_for(room, shift) }
+  }
+
   match query {
     :find(shift, roster, after) =>
       found_reply(search.find(state.rooms, shift, roster), roster, after)
@@ -46,6 +60,9 @@ fn roster_fields(roster: Roster) -> Text {
 }
 
 fn found_reply(found: Found, roster: Roster, after: Name?) -> Text {
+  claim result.starts_with("FREE ") == not found.free.is_empty()
+  claim (result == "NONE") == (found.free.is_empty() and found.longest is none)
+
   if not found.free.is_empty() { return "FREE {page_of(found.free, after)}" }
   fit = found.longest else return "NONE"
   through = last_day_before(roster, fit.first_lost_night).map(day => dates.text(day)) else "none"
@@ -54,6 +71,9 @@ fn found_reply(found: Found, roster: Roster, after: Name?) -> Text {
 
 // Returns none if the roster has no earlier night.
 fn last_day_before(roster: Roster, night: Day) -> Day? {
+  claim (result is not none) == any earlier: Day { earlier < night and roster.has_night(earlier) }
+  claim if result is some(day) { day == night - 1 }
+
   if try roster.first_night() < night { night - 1 } else { none }
 }
 

@@ -83,6 +83,24 @@ test "a long list of free rooms comes in pages" {
   expect send(edit state, "FIND {march} after=B") == "FREE count=50 rooms="
 }
 
+test "following `next` gives every room once, however the names sort" {
+  parts = ["", "-", ".", "1", "10", "2", "A", "_", "a"]
+  names = Set.of(parts.flat_map(first => parts.map(second => "R{first}{second}"))).keys()
+  requests: List<Text> = names.map(name => ordinary(name))
+  var state = camp_after(requests), seen = List<Text>(), after = ""
+  request = each("ROOMS", "FIND {march}")
+  loop {
+    reply = send(edit state, "{request} {after}")
+    (page, next) = (reply.cut_text("rooms=").1 else panic("it's a page")).cut_text(" next=")
+    for name in page.split(',') { seen.push(name) }
+
+    expect seen.size <= names.size
+    after = "after={next else break}"
+  }
+
+  expect seen == names.sorted()
+}
+
 test "rooms and bookings can be looked up" {
   booking = "{march} leave=2027-03-02..2027-03-03 move=2027-03-15:2027-03-16..2027-03-23"
   var state = camp_after([
