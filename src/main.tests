@@ -4,6 +4,8 @@ import server/scenarios {
   checkpoint, count_writes_containing, power_loss, start, send_sigterm, set_disk_fault,
   udp_connect_to, wait, write_bytes,
 }
+import ./desk { Desk, Step }
+import ./model { Sample }
 
 with scenarios
 
@@ -166,5 +168,50 @@ test "whatever fails, a confirmed booking is kept, and sending it again settles 
     power_loss()
     start([])
     expect workers_in_room() == "ann"
+  })
+}
+
+type Event = step(Step) | late_copy(which: u8) | power_failure
+type Events = List<Event> where it.size <= 24
+
+// Exceptions may be shown in any order.
+fn words_of(reply: Str) -> Set<Text> { Set.of(reply.words().map(word => Text(word))) }
+
+test "the server agrees with a plain model, through late copies and power failures" (
+  first_stays: [Sample; 6],
+  events: Events,
+) {
+  // Later steps would seldom meet a booking if the camp began empty.
+  var opening: List<Event> = [:step(:set_up(:a, false, 1)), :step(:set_up(:b, false, 0))]
+  for i, sample in first_stays {
+    opening.push(:step(:book(desk.Door.all[i % 2], desk.Worker.all[i / 2], false, sample)))
+  }
+
+  with_server(() => {
+    var expected = Desk.new(), commands = List<(Text, Text)>()
+    for i, event in opening + events {
+      match event {
+        :step(step) => {
+          request = "r{i} {expected.request(step)}"
+          reply = ask("desk", request)
+          expect expected.take_step(step).map(right => "r{i} {right}").has(reply)
+          if step is not :find(_, _) { commands.push((request, reply)) }
+        }
+        :late_copy(which) => {
+          (request, reply) = commands[Int(which) % commands.size]
+          expect ask("desk", request) == reply
+        }
+        :power_failure => {
+          power_loss()
+          start([])
+        }
+      }
+    }
+
+    power_loss()
+    start([])
+    for (request, reply) in expected.lookups() {
+      expect words_of(ask("gate", "q {request}")) == words_of("q {reply}")
+    }
   })
 }
