@@ -1,14 +1,23 @@
-import system { FakeDisk }
+import system { FakeDisk, FakeEnv }
 import server/saved_state
 
-with Fs, Disk, FileInfo, FileControl = FakeDisk.new()
+with Fs, Disk, FileInfo, FileControl = FakeDisk.new(), Env = FakeEnv.new()
+with saved_state.Store = database.open_in("data")
 
 // Work takes no simulated time, so a deadline that has already passed stands in for a slow search.
 test "a search that runs out of time says so, and not that there's no room" {
-  with saved_state.Store = database.open_in("data") {
-    search = "FIND shift=day cycle=8/6 start=2027-03-01 end=2027-12-31"
-    expect answer(("desk", "r1"), "ROOM room=A1 wing=ordinary cleaning=1") == "OK"
-    expect tasks.limit_waits(0s, () => answer(("desk", "r2"), search)) == "ERR busy"
-    expect answer(("desk", "r2"), search) == "FREE count=1 rooms=A1"
+  search = "FIND shift=day cycle=8/6 start=2027-03-01 end=2027-12-31"
+  expect answer(("desk", "r1"), "ROOM room=A1 wing=ordinary cleaning=1") == "OK"
+  expect tasks.limit_waits(0s, () => answer(("desk", "r2"), search)) == "ERR busy"
+  expect answer(("desk", "r2"), search) == "FREE count=1 rooms=A1"
+}
+
+test "any names that a room can have are listed back" (rooms: List<Name>) {
+  for i, room in rooms {
+    expect answer(("desk", "r{i}"), "ROOM room={room} wing=quiet cleaning=0") == "OK"
   }
+
+  listed = Set.of(rooms).keys().sorted()
+  expect answer(("desk", "q"), "ROOMS")
+    .starts_with("OK count={listed.size} rooms={listed.first_items(25).join(",")}")
 }
