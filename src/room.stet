@@ -247,6 +247,8 @@ pub fn Room.amend(edit self, worker: Name, amendment: Amendment) {
 
   var changed = copy self
   occupant = changed.cancel(worker)
+
+  // The worker had just that one booking, so those that are left are exactly everyone else's.
   prove if was.is_valid() {
     every other in was.occupants {
       if other.worker == worker { other == occupant } else { changed.occupants.has(other) }

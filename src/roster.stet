@@ -246,6 +246,8 @@ pub fn Roster.next_night(self, from: Int) -> Day? {
   loop {
     decreases @contract.end - day
     invariant from <= day
+
+    // Every night of the cycle that was skipped is one that an exception takes out.
     invariant every other: Day {
       if from <= other < day and @contract.has_night(other) { @removes(other) }
     }
