@@ -46,6 +46,11 @@ fn answer(key: RequestKey, body: [u8]) -> Text {
       or any saved_state.Database<State>.change<Text>(_, _, _) returned reply { reply == result }
   }
 
+  // That reply is the command's own.
+  claim if protocol.parse(body) returns :command(_) {
+    result == "ERR down" or any commands.run_once(_, _, _, _) returned reply { reply == result }
+  }
+
   claim if protocol.parse(body) returns :query(query) {
     run_query failed _
       or any run_query(asked) returned reply { identical(asked, query) and reply == result }
