@@ -25,6 +25,11 @@ SPEC.md is a brief, so these were decided here. Each says what the program does 
 4. Nobody arrives to find their room taken or uncleaned, whatever was booked or changed since.
 5. A night worker is only ever put in a quiet wing.
 6. A change that was confirmed is never lost, and a datagram that arrives twice is acted on once.
+7. A command that fits is accepted, takes its whole effect, and leaves the other rooms alone. One
+   that's refused changes no room.
+8. A search that didn't finish is never passed off as an answer.
+9. Without a terminal's token, nobody gets a reply or changes anything. A token is never logged,
+   saved or sent back.
 
 ## Other rules
 - Extra nights and moved trips count even if they're outside the contract's dates. Shortening a

@@ -60,7 +60,8 @@ A ROSTER is `cycle=ON/OFF start=DATE end=DATE [EXCEPTION…]`. The first trip be
 | `NONE` | The camp has no room in a wing for that shift |
 
 Other requests get `OK …`. Any request can get `ERR` and a reason, such as `bad end` or
-`clash date=2027-06-16 with=ann`, which src/refusal.stet lists. A refused request changes nothing.
+`clash date=2027-06-16 with=ann`, which src/refusal.stet lists. A refused request changes nothing,
+but a command that gets `ERR down` may or may not have been saved.
 
 **If there's no reply, or it's `ERR down`, send the same datagram again.** The server remembers its
 replies to the last 100,000 commands, even after a restart, and answers a repeat without running it.
@@ -73,26 +74,65 @@ roster and 100 exceptions in every room, a search that has to compare every trip
 and one that clashes early takes 10 ms.
 
 ## What's proved
-These hold for all rosters and rooms. `Roster.has_night` defines which nights a roster has.
+These hold for all rosters, rooms and commands. `Roster.has_night` defines which nights a roster has.
+
+**Searches** (search.stet, queries.stet)
 - A search finds exactly the rooms, in the wing for that shift, where no night of the stay or its
-  cleaning time overlaps another occupant's (search.stet).
+  cleaning time overlaps another occupant's. It says `FREE` exactly if there's such a room, and
+  `NONE` exactly if the camp has no room in that wing. One that doesn't finish says `ERR busy`
+  (talk.stet).
 - The partial fit's clash is real, is with the worker that's named, and is that room's earliest. No
-  other room that clashes lets the worker stay longer (search.stet).
-- A clash that refuses a booking or a longer cleaning time is the earliest (room.stet).
+  other room that clashes lets the worker stay longer.
+- Comparing a roster with a room always ends, and never panics.
+
+**Rosters** (roster.stet)
 - A night that no exception touches follows the cycle from its starting date. An amendment changes
-  only the nights that its exceptions name, and those between the old and new ends (roster.stet).
-- No change to a room leaves two workers' nights together or too close to clean between, or puts a
-  night worker outside a quiet wing or a day worker in one (room.stet).
-- Comparing a roster with a room always ends, and never panics (search.stet).
+  only the nights that its exceptions name, and those between the old and new ends.
+- All of an amendment takes effect: its new end, and the exceptions that it undoes and adds.
+- Exceptions are accepted exactly if there are at most 100, none contradicts another, and each move
+  names a trip of the contract.
+
+**Commands** (commands.stet, room.stet)
+- A new command gets `OK` exactly if it fits its room and the quotas. It has then had its whole
+  effect on that room, and none on any other. A refused one changes no room.
+- A clash that refuses a booking, an amendment or a longer cleaning time is real, and the earliest.
+- A repeat of a command that's remembered changes nothing, and gets the first reply.
+- A command gets its reply only from a change that the store has saved, or else gets `ERR down`
+  (talk.stet).
+
+**The saved camp** (state.stet). These cover every change that the program saves, so a command that's
+added later has to keep them too.
+- No room has two workers' nights together or too close to clean between, a night worker outside a
+  quiet wing or a day worker in one, or two bookings for one worker.
+- The replies to the last 100,000 commands are kept.
+
+**Strangers** (main.stet, talk.stet)
+- Unless a datagram begins with a token of at least 16 bytes that's accepted, it gets no reply, and
+  the camp is neither read nor changed for it. The server sends nothing but replies, each to its
+  request's sender.
+
+### Where the proofs stop
+- They begin once a request has been parsed. Of a reply's text, they cover only whether it's `OK`,
+  `FREE`, `NONE` or `ERR`, and not the names and dates that are written in it.
+- They take Stet's libraries at their word: that the store keeps what it has confirmed and runs one
+  change at a time, and that a token is checked correctly. A reused ID is told from a repeat by the
+  request's SHA-256.
+- The saved camp's rules are proved from an empty camp onward, and aren't checked again as the
+  server runs. So they don't cover a data folder that some other program wrote.
+- Apart from comparing a roster with a room, they say nothing of a request that panics or never
+  ends. That gets no reply.
 
 ## What's only tested
-- Reading requests and writing replies, including dates, pages, `through` and the breaking of ties.
-- That each command calls the right rule and saves its result, that an amendment's undoing and new
-  end take effect, and the clash that refuses one.
-- Tokens, quotas, and the refusal of exceptions that contradict each other.
-- That a confirmed change survives a crash, a power failure or a bad disk, that a repeated datagram
-  is acted on once, and that two terminals can't both take the same nights (main.tests).
+- Reading requests and writing replies, including dates, pages, `through`, the breaking of ties,
+  ROOMS and SHOW, and which reason a refusal gives.
+- Which worker is named when a longer cleaning time is refused, and that a reused ID gets
+  `ERR id_reused`.
+- That a terminal with a token is answered, and that a token is never logged, saved or sent back.
+- That a confirmed change survives a crash, a power failure or a bad disk, that copies of a datagram
+  that arrive together are acted on once, and that two terminals can't both take the same nights
+  (main.tests).
 
 Rosters, clashes and searches are also compared with a slow model that marks a calendar day by day
-(model.tests). test/run.py fills a camp through the built server, and slow/worst_search.sh times
-the search above.
+(model.tests), and the whole server with a plain one (desk.tests), through late copies and power
+failures. test/run.py fills a camp through the built server. slow/worst_search.sh times the search
+above, and checks its limit of 30 s.
