@@ -70,7 +70,7 @@ So give each new command an ID that the terminal has never used, or it gets an o
 
 A camp can have 10,000 rooms, a room 100 bookings, and a booking 100 exceptions and a contract of
 3,660 days. A cycle has 1 to 366 days on and 0 to 366 off. On a 4-core machine, with a ten-year 1/1
-roster and 100 exceptions in every room, a search that has to compare every trip takes about 5 s,
+roster and 100 exceptions in every room, a search that has to compare every trip takes 5 to 8 s,
 and one that clashes early takes 10 ms.
 
 ## What's proved
