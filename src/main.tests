@@ -158,16 +158,30 @@ test "a booking that can't be saved isn't seen, and can be sent again" {
   })
 }
 
+fn expect_booking_settles(first_reply: Str) {
+  if first_reply == "r1 OK" { expect workers_in_room() == "ann" }
+
+  // A second copy of the first reply may still be waiting on the socket that got it.
+  expect send("new-socket", "{token_of("desk")} r1 {book_ann}") == "r1 OK"
+
+  power_loss()
+  start([])
+  expect workers_in_room() == "ann"
+}
+
 // This runs many times, with a crash, a power failure or a bad disk at each write in turn.
 test "whatever fails, a confirmed booking is kept, and sending it again settles an unconfirmed one" {
-  with_room(() => {
-    reply = simulate(() => ask("desk", "r1 {book_ann}"))
-    if reply == "r1 OK" { expect workers_in_room() == "ann" }
-    expect ask("desk", "r1 {book_ann}") == "r1 OK"
+  with_room(() => expect_booking_settles(simulate(() => ask("desk", "r1 {book_ann}"))))
+}
 
-    power_loss()
-    start([])
-    expect workers_in_room() == "ann"
+test "a booking can be sent again after the network has doubled its ERR down" {
+  with_room(() => {
+    reply = simulate(
+      replay: "disk_full(write, 1), repeated(datagram, 2)",
+      () => ask("desk", "r1 {book_ann}"),
+    )
+    expect reply == "r1 ERR down"
+    expect_booking_settles(reply)
   })
 }
 
