@@ -47,6 +47,14 @@ test "a datagram without a terminal's token and an id gets no reply" {
   })
 }
 
+test "a terminal that leaves out the verb, or doubles a space, is still answered" {
+  with_server(() => {
+    expect ask("desk", "r1") == "r1 ERR unknown_command"
+    expect ask("desk", "r2\n") == "r2 ERR unknown_command"
+    expect ask("desk", " r3  ROOMS") == "r3 OK count=0 rooms="
+  })
+}
+
 test "a shutdown answers a write that has begun" {
   with_server(() => {
     expect ask("desk", "r1 ROOM room=A1 wing=quiet cleaning=1") == "r1 OK"
