@@ -21,3 +21,21 @@ test "any names that a room can have are listed back" (rooms: List<Name>) {
   expect answer(("desk", "q"), "ROOMS")
     .starts_with("OK count={listed.size} rooms={listed.first_items(25).join(",")}")
 }
+
+type Spaces = Int where 1 <= it <= 3
+
+test "a token and an id get a reply to that id, however they're spaced and whatever follows" (
+  spaces: Spaces,
+  id: Name,
+  body: List<u8>?,
+) {
+  token = "0123456789abcdef"
+  Env.vars["TOKENS"] = "desk:{token}"
+  gap = " ".repeat(spaces)
+  var datagram = concat([token, gap, id])
+  if body is some(bytes) { datagram.append(concat([gap, bytes])) }
+  datagram.extend(each("", "\n", "\r\n"))
+
+  expect reply_to(datagram, config.tokens_from_env("TOKENS")) is some(reply)
+    and reply.starts_with("{id} ")
+}
