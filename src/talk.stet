@@ -29,9 +29,9 @@ pub fn reply_to(datagram: [u8], tokens: config.Tokens) -> Text? {
 
   (token, rest) = datagram.cut(' ')
   terminal = try terminal_with(try token.utf8(), tokens)
-  (id_word, body) = (try rest).cut(' ')
+  (id_word, body) = (try rest).trim().cut(' ')
   id = try Name.of(try id_word.utf8())
-  "{id} {answer((terminal, id), (try body).trim())}\n"
+  "{id} {answer((terminal, id), (body else []).trim())}\n"
 }
 
 fn terminal_with(token: Str, tokens: config.Tokens) -> Text? {
