@@ -33,10 +33,10 @@ def start():
     return server
 
 
-def ask(request):
+def ask(request, timeout=40):
     request_id = next(request_ids)
     with socket.socket(socket.AF_INET, socket.SOCK_DGRAM) as terminal:
-        terminal.settimeout(40)
+        terminal.settimeout(timeout)
         terminal.connect(("127.0.0.1", PORT))
         for _ in range(3):
             terminal.send(f"{TOKEN} {request_id} {request}".encode())
@@ -126,6 +126,23 @@ def check_largest_datagrams():
     expect("ROOMS" + " a=" * 21_000, "ERR unknown_field")
 
 
+def check_flood_of_searches():
+    """One terminal keeps resending a slow search. This leaves the server busy for up to 30 s."""
+    search = f"{TOKEN} again FIND {every_other_night(1, leaves=100)}".encode()
+    with socket.socket(socket.AF_INET, socket.SOCK_DGRAM) as impatient:
+        for _ in range(700):
+            impatient.sendto(search, ("127.0.0.1", PORT))
+            time.sleep(0.002)
+
+    for request, expected in [
+        (f"CANCEL room={ROOMS[2]} worker=ann", "OK"),
+        (f"SHOW room={ROOMS[2]}", "OK wing=ordinary cleaning=0 workers="),
+        (f"ROOMS after={ROOMS[-2]}", f"OK count={len(ROOMS)} rooms={ROOMS[-1]}"),
+    ]:
+        reply = ask(request, timeout=3)
+        assert reply == expected, f"{request} gave {reply}"
+
+
 def check_strangers():
     with socket.socket(socket.AF_INET, socket.SOCK_DGRAM) as stranger:
         stranger.settimeout(0.5)
@@ -148,6 +165,7 @@ try:
     check_full_room()
     check_largest_datagrams()
     assert launch(0).wait(30) == 3, "a second server mustn't open the same data"
+    check_flood_of_searches()
 
     server.kill()
     server.wait()
