@@ -11,6 +11,7 @@ import tasks
 import server/auth
 import server/config
 import server/saved_state
+import server/slots
 import ./state { database }
 import ./talk
 
@@ -26,6 +27,9 @@ claim before saved_state.Database.change(_, _, _) inside talk.reply_to {
 // Nothing is sent but the reply to such a datagram.
 claim never uses Udp.reply except [respond]
 claim never uses Udp.send
+
+// There are fewer slots for searches than places for requests, so searches can't take them all.
+claim before slots.try_run(limit, key, _) { key == "" and limit.max_per_key < max_requests_at_once }
 
 // This is the most that UDP can carry, so no request is dropped for its size.
 const max_datagram_size = 65_535

@@ -6,6 +6,7 @@ import server/auth
 import server/config
 import server/rules
 import server/saved_state
+import server/slots
 import ./commands
 import ./names { Name }
 import ./protocol { Query }
@@ -84,10 +85,16 @@ fn answer(key: RequestKey, body: [u8]) -> Text {
 
 // It reads the camp as it was at one moment, and other requests are served in the meantime.
 fn run_query(query: Query) -> Text {
-  // A search that didn't finish is never passed off as an answer.
+  // A search that didn't finish is never passed off as an answer, and a lookup always finishes.
   claim if succeeds {
-    result == "ERR busy"
+    (query is :find(_, _, _) and result == "ERR busy")
       or any queries.run(_, asked) returned reply { asked == query and reply == result }
+  }
+
+  // A search is only answered from one of the slots for searches.
+  claim if succeeds and query is :find(_, _, _) {
+    result == "ERR busy"
+      or any slots.try_run<Text>(_, _, _) returned some(reply) { reply == result }
   }
 
   state = database.state()
