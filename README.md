@@ -66,7 +66,10 @@ but a command that gets `ERR down` may or may not have been saved.
 **If there's no reply, or it's `ERR down`, send the same datagram again.** The server remembers its
 replies to the last 100,000 commands, even after a restart, and answers a repeat without running it.
 So give each new command an ID that the terminal has never used, or it gets an old reply or
-`ERR id_reused`. A search that takes over 30 s gets `ERR busy`.
+`ERR id_reused`.
+
+A search gets `ERR busy` if it takes over 30 s, or if 256 others are under way. Each copy of a search
+is run, so don't resend one in a hurry. Searches don't hold up commands, ROOMS or SHOW.
 
 A camp can have 10,000 rooms, a room 100 bookings, and a booking 100 exceptions and a contract of
 3,660 days. A cycle has 1 to 366 days on and 0 to 366 off. On a 4-core machine, with a ten-year 1/1

@@ -35,7 +35,7 @@ claim before slots.try_run(limit, key, _) { key == "" and limit.max_per_key < ma
 const max_datagram_size = 65_535
 
 // Further datagrams wait in the socket's buffer, and the system drops them when that's full.
-const max_requests_at_once = 256
+const max_requests_at_once = 512
 
 data Options is cli.Cli {
   listen: net.Address,  // where terminals send their requests

@@ -18,7 +18,10 @@ import ./state { database, State }
 // Nothing slows down guesses, so a token that's short enough to guess is never accepted.
 const min_token_size = 16
 
-const query_time_limit = 30s
+const search_time_limit = 30s
+
+// All terminals share these slots. A search holds one while it runs, or waits for a thread.
+const search_slots = slots.Limit { name: "searches", max_per_key: 256 }
 
 // A datagram is `TOKEN ID BODY`. Returns none unless it has a terminal's token and an id. Its
 // sender may be forged, so any reply to a stranger could be aimed at someone else.
@@ -83,7 +86,8 @@ fn answer(key: RequestKey, body: [u8]) -> Text {
   }
 }
 
-// It reads the camp as it was at one moment, and other requests are served in the meantime.
+// It reads the camp as it was at one moment. A search can be slow, so it runs on another thread
+// while other requests are served.
 fn run_query(query: Query) -> Text {
   // A search that didn't finish is never passed off as an answer, and a lookup always finishes.
   claim if succeeds {
@@ -98,6 +102,12 @@ fn run_query(query: Query) -> Text {
   }
 
   state = database.state()
-  tasks.limit_waits(query_time_limit, () => cores.compute(() => queries.run(state, query)))
-    else "ERR busy"
+  if query is not :find(_, _, _) { return queries.run(state, query) }
+
+  reply = slots.try_run(search_slots, "", () => {
+    tasks.limit_waits(search_time_limit, () => cores.compute(() => queries.run(state, query)))
+      else "ERR busy"
+  })
+
+  reply else "ERR busy"
 }

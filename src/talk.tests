@@ -12,6 +12,23 @@ test "a search that runs out of time says so, and not that there's no room" {
   expect answer(("desk", "r2"), search) == "FREE count=1 rooms=A1"
 }
 
+test "with 256 searches under way, only another search is turned away" {
+  search = "FIND shift=day cycle=8/6 start=2027-03-01 end=2027-12-31"
+  under_way = each(255, 256)
+  _ = tasks.all(
+    () => tasks.map_index(under_way, _ => slots.try_run(search_slots, "", () => tasks.sleep(1m))),
+    () => {
+      _ = tasks.sleep(1s)
+      expect answer(("desk", "r1"), "ROOM room=A1 wing=ordinary cleaning=1") == "OK"
+      expect answer(("desk", "r2"), "ROOMS") == "OK count=1 rooms=A1"
+      expect answer(("desk", "r3"), search)
+        == if under_way < 256 { "FREE count=1 rooms=A1" } else { "ERR busy" }
+    },
+  )
+
+  expect answer(("desk", "r3"), search) == "FREE count=1 rooms=A1"
+}
+
 test "any names that a room can have are listed back" (rooms: List<Name>) {
   for i, room in rooms {
     expect answer(("desk", "r{i}"), "ROOM room={room} wing=quiet cleaning=0") == "OK"
