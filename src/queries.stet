@@ -26,6 +26,34 @@ pub fn run(state: State, query: Query) -> Text {
         == not any name: Name { state.rooms.row(name) is some(room) and is_for(room, shift) }
   }
 
+  // The pages of a FREE are cut from exactly the rooms that are free.
+  claim if succeeds and query is :find(shift, roster, after) and result.starts_with("FREE ") {
+    any page_of(rooms, start) returned page {
+      result == "FREE {page}" and start == after and every name: Name {
+        rooms.has(name)
+          == (state.rooms.row(name) is some(room)
+            and is_for(room, shift)
+            and room.is_free_for(roster))
+      }
+    }
+  }
+
+  // Any other reply but NONE gives the longest fit that a search of this camp found for this
+  // worker.
+  claim if succeeds
+      and query is :find(shift, roster, _)
+      and not result.starts_with("FREE ")
+      and result != "NONE" {
+    any search.find(rooms, asked_shift, asked_roster) returned found {
+      identical(rooms, state.rooms)
+        and asked_shift == shift
+        and asked_roster == roster
+        and found.longest is some(fit)
+        and result.starts_with("PARTIAL room={fit.room} ")
+        and result.ends_with(" clash={dates.text(fit.clash.day)} with={fit.clash.worker}")
+    }
+  }
+
   match query {
     :find(shift, roster, after) =>
       found_reply(search.find(state.rooms, shift, roster), roster, after)

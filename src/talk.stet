@@ -31,6 +31,15 @@ pub fn reply_to(datagram: [u8], tokens: config.Tokens) -> Text? {
     given.bytes == datagram.cut(' ').0 and given.size >= 16 and identical(known, tokens)
   }
 
+  // A request is run in the name of the token's terminal, and its answer is sent as it is.
+  claim before answer(key, _) {
+    any auth.verify_token_text returned some(caller) { caller.subject == key.0 }
+  }
+
+  claim if result is some(reply) {
+    any answer(key, _) returned text { reply == "{key.1} {text}\n" }
+  }
+
   (token, rest) = datagram.cut(' ')
   terminal = try terminal_with(try token.utf8(), tokens)
   (id_word, body) = (try rest).trim().cut(' ')
@@ -70,10 +79,13 @@ fn answer(key: RequestKey, body: [u8]) -> Text {
   {
     match protocol.parse(body) {
       :query(query) => run_query(query)
-      :command(command) => database.change(
-        rules.no_caller(),
-        (state, _) => commands.run_once(edit state, key, body, command),
-      )
+      :command(command) => database.change(rules.no_caller(), (state, _) => {
+        // The command is run on the camp as it is, and what it leaves is what's saved.
+        claim before commands.run_once(camp, _, _, _) { identical(camp, old state) }
+        claim any commands.run_once(camp, _, _, _) returned _ { identical(camp, state) }
+
+        commands.run_once(edit state, key, body, command)
+      })
     }
   } catch e {
     match e {
@@ -95,10 +107,16 @@ fn run_query(query: Query) -> Text {
       or any queries.run(_, asked) returned reply { asked == query and reply == result }
   }
 
-  // A search is only answered from one of the slots for searches.
-  claim if succeeds and query is :find(_, _, _) {
-    result == "ERR busy"
-      or any slots.try_run<Text>(_, _, _) returned some(reply) { reply == result }
+  // A search is never refused, and is only answered from one of the slots for searches.
+  claim if query is :find(_, _, _) {
+    succeeds
+      and (result == "ERR busy"
+        or any slots.try_run<Text>(_, _, _) returned some(reply) { reply == result })
+  }
+
+  // The camp that's read is the saved one.
+  claim before queries.run(camp, _) {
+    any saved_state.Database<State>.state(_) returned saved { identical(camp, saved.value) }
   }
 
   state = database.state()
