@@ -16,6 +16,14 @@ SPEC.md is a brief, so these were decided here. Each says what the program does 
   one of days off.
 - **Who may call?** Only a terminal with a token, since the sender of a datagram can be forged and
   a roster says where someone sleeps. Every terminal may do everything.
+- **Should each terminal have its own share of searches?** It has none. One that keeps resending a
+  slow search can make the others' searches get `ERR busy`, until 30 s after it stops. The
+  alternative is a quota for each terminal, or to run copies of a search only once.
+- **Should a search offer a room that has 100 bookings?** It does if the room is free, and booking
+  it gets `ERR full room`. Finished bookings count, so a room gets there unless they're canceled.
+  The alternative is to leave such rooms out, or to drop bookings that have finished.
+- **Should the server start with a token that can't work?** It does. One under 16 bytes gets only a
+  warning that it can be guessed, and one with a space gets none. The alternative is to exit with 2.
 
 ## Rules that must always hold
 1. A room is called free only if no night of the stay or its cleaning time overlaps another
@@ -28,8 +36,10 @@ SPEC.md is a brief, so these were decided here. Each says what the program does 
 7. A command that fits is accepted, takes its whole effect, and leaves the other rooms alone. One
    that's refused changes no room.
 8. A search that didn't finish is never passed off as an answer.
-9. Without a terminal's token, nobody gets a reply or changes anything. A token is never logged,
-   saved or sent back.
+9. Without a terminal's token, nobody gets a reply or changes anything. The token that a datagram
+   begins with is never logged, saved or sent back.
+10. A terminal's datagram that has an ID is answered, and searches don't hold up other kinds of
+    request.
 
 ## Other rules
 - Extra nights and moved trips count even if they're outside the contract's dates. Shortening a
@@ -43,8 +53,12 @@ SPEC.md is a brief, so these were decided here. Each says what the program does 
   nights. Names are case-sensitive.
 - The server doesn't use today's date. A finished booking stays until it's canceled, and counts
   toward the room's quota and against a longer cleaning time.
-- A room with 100 bookings is still offered if it's free. Booking it gets `ERR full room`.
+- To book a partial fit, end the contract by `through`, and also leave out or shorten the extra
+  nights and moves that come after it.
 - Among partial fits that are equally long, the later clash wins, and then the first name.
 - Each page of rooms is a new search, so `count` can change between pages.
 - A refusal that depends on the camp is remembered like any other reply. To try again after the
   camp has changed, use a new ID.
+- An ID or a name isn't compared with the tokens, so a token that's sent as one is saved and sent
+  back like any other.
+- A shutdown waits for the searches that are under way, which can take 30 s.

@@ -6,7 +6,7 @@ its first clash. It keeps the camp's rooms and bookings on disk.
 
 ## Running it
 Build it with `stet build`. Give each terminal a name, and a random token of at least 16 bytes.
-Several are separated by commas.
+Several are separated by commas. A token that's shorter, or has a space in it, never gets a reply.
 
     TOKENS=desk:replace-this-token tmp/main --listen 127.0.0.1:7300 --data data
 
@@ -74,7 +74,8 @@ is run, so don't resend one in a hurry. Searches don't hold up commands, ROOMS o
 A camp can have 10,000 rooms, a room 100 bookings, and a booking 100 exceptions and a contract of
 3,660 days. A cycle has 1 to 366 days on and 0 to 366 off. On a 4-core machine, with a ten-year 1/1
 roster and 100 exceptions in every room, a search that has to compare every trip takes 5 to 8 s,
-and one that clashes early takes 10 ms.
+and one that clashes early takes 10 ms. Fuller rooms take longer: with nine ten-year 1/9 rosters in
+each, it's 17 s, so a camp within these quotas can have searches that always get `ERR busy`.
 
 ## What's proved
 These hold for all rosters, rooms and commands. `Roster.has_night` defines which nights a roster has.
@@ -82,10 +83,13 @@ These hold for all rosters, rooms and commands. `Roster.has_night` defines which
 **Searches** (search.stet, queries.stet)
 - A search finds exactly the rooms, in the wing for that shift, where no night of the stay or its
   cleaning time overlaps another occupant's. It says `FREE` exactly if there's such a room, and
-  `NONE` exactly if the camp has no room in that wing. One that doesn't finish says `ERR busy`
-  (talk.stet).
-- The partial fit's clash is real, is with the worker that's named, and is that room's earliest. No
-  other room that clashes lets the worker stay longer.
+  `NONE` exactly if the camp has no room in that wing. The pages of a `FREE` are cut from exactly
+  those rooms.
+- The clash in a `PARTIAL` is real, is with the worker that's named, and is the earliest in the room
+  that's named. No other room that clashes lets the worker stay longer.
+- A search reads the saved camp, and one that doesn't finish says `ERR busy`. ROOMS and SHOW never
+  do. A search is only answered from a slot, and there are fewer slots than places for requests
+  (talk.stet, main.stet).
 - Comparing a roster with a room always ends, and never panics.
 
 **Rosters** (roster.stet)
@@ -100,8 +104,8 @@ These hold for all rosters, rooms and commands. `Roster.has_night` defines which
   effect on that room, and none on any other. A refused one changes no room.
 - A clash that refuses a booking, an amendment or a longer cleaning time is real, and the earliest.
 - A repeat of a command that's remembered changes nothing, and gets the first reply.
-- A command gets its reply only from a change that the store has saved, or else gets `ERR down`
-  (talk.stet).
+- A command is run on the camp that the store then saves, in the name of its token's terminal. It
+  gets its reply only from a change that has been saved, or else gets `ERR down` (talk.stet).
 
 **The saved camp** (state.stet). These cover every change that the program saves, so a command that's
 added later has to keep them too.
@@ -115,8 +119,11 @@ added later has to keep them too.
   request's sender.
 
 ### Where the proofs stop
-- They begin once a request has been parsed. Of a reply's text, they cover only whether it's `OK`,
-  `FREE`, `NONE` or `ERR`, and not the names and dates that are written in it.
+- They begin once a request has been parsed. Of a reply's text, they cover whether it's `OK`, `FREE`,
+  `PARTIAL`, `NONE` or `ERR`, and which room, clash and worker a `PARTIAL` gives. They don't cover
+  how a date or a page of rooms is written, or the date and the name in an `ERR clash`.
+- They don't say that a request is served. A server that never replied, or always said `ERR busy` or
+  `ERR down`, would meet them.
 - They take Stet's libraries at their word: that the store keeps what it has confirmed and runs one
   change at a time, and that a token is checked correctly. A reused ID is told from a repeat by the
   request's SHA-256.
@@ -130,12 +137,13 @@ added later has to keep them too.
   ROOMS and SHOW, and which reason a refusal gives.
 - Which worker is named when a longer cleaning time is refused, and that a reused ID gets
   `ERR id_reused`.
-- That a terminal with a token is answered, and that a token is never logged, saved or sent back.
+- That a terminal with a token is answered, even while searches pile up, and that the token it
+  begins with is never logged, saved or sent back.
 - That a confirmed change survives a crash, a power failure or a bad disk, that copies of a datagram
   that arrive together are acted on once, and that two terminals can't both take the same nights
   (main.tests).
 
 Rosters, clashes and searches are also compared with a slow model that marks a calendar day by day
 (model.tests), and the whole server with a plain one (desk.tests), through late copies and power
-failures. test/run.py fills a camp through the built server. slow/worst_search.sh times the search
-above, and checks its limit of 30 s.
+failures. test/run.py fills a camp through the built server, and floods it with searches.
+slow/worst_search.sh times the 1/1 search above, and checks its limit of 30 s.
