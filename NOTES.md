@@ -22,8 +22,6 @@ SPEC.md is a brief, so these were decided here. Each says what the program does 
 - **Should a search offer a room that has 100 bookings?** It does if the room is free, and booking
   it gets `ERR full room`. Finished bookings count, so a room gets there unless they're canceled.
   The alternative is to leave such rooms out, or to drop bookings that have finished.
-- **Should the server start with a token that can't work?** It does. One under 16 bytes gets only a
-  warning that it can be guessed, and one with a space gets none. The alternative is to exit with 2.
 
 ## Rules that must always hold
 1. A room is called free only if no night of the stay or its cleaning time overlaps another
@@ -40,6 +38,9 @@ SPEC.md is a brief, so these were decided here. Each says what the program does 
    begins with is never logged, saved or sent back.
 10. A terminal's datagram that has an ID is answered, and searches don't hold up other kinds of
     request.
+11. If the server says that it's listening, every terminal in TOKENS can get an answer with its
+    token.
+12. A start that's refused gives away no token, and leaves the camp's data as it was.
 
 ## Other rules
 - Extra nights and moved trips count even if they're outside the contract's dates. Shortening a
@@ -61,4 +62,10 @@ SPEC.md is a brief, so these were decided here. Each says what the program does 
   camp has changed, use a new ID.
 - An ID or a name isn't compared with the tokens, so a token that's sent as one is saved and sent
   back like any other.
+- A start that's refused for a bad token doesn't say whose it is, since someone who has swapped a
+  name and a token has put the secret in the name.
+- The data is opened before the socket. So a start that finds its port in use exits with 1 and has
+  changed no room, booking or remembered reply, but may have created the folder or written to it.
+- A terminal's name may have spaces in it, and a terminal may have several tokens. With `TOKENS={}`
+  the server starts, and answers nobody.
 - A shutdown waits for the searches that are under way, which can take 30 s.

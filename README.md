@@ -5,8 +5,9 @@ and quiet wings, and returns the rooms that fit throughout, or else the longest 
 its first clash. It keeps the camp's rooms and bookings on disk.
 
 ## Running it
-Build it with `stet build`. Give each terminal a name, and a random token of at least 16 bytes.
-Several are separated by commas. A token that's shorter, or has a space in it, never gets a reply.
+Build it with `stet build`. Give each terminal a name, and a random token of at least 16 bytes with
+no spaces. Several are separated by commas, or written in JSON as `{"TOKEN":"NAME",…}`. If any token
+is shorter, or has a space in it, the server says so and exits with 2, without touching its data.
 
     TOKENS=desk:replace-this-token tmp/main --listen 127.0.0.1:7300 --data data
 
@@ -118,6 +119,10 @@ added later has to keep them too.
   the camp is neither read nor changed for it. The server sends nothing but replies, each to its
   request's sender.
 
+**Starting** (main.stet, token_list.stet)
+- The server opens neither its data nor its socket unless each token that it found in TOKENS has at
+  least 16 bytes and no spaces. Finding them is only tested.
+
 ### Where the proofs stop
 - They begin once a request has been parsed. Of a reply's text, they cover whether it's `OK`, `FREE`,
   `PARTIAL`, `NONE` or `ERR`, and which room, clash and worker a `PARTIAL` gives. They don't cover
@@ -139,6 +144,8 @@ added later has to keep them too.
   `ERR id_reused`.
 - That a terminal with a token is answered, even while searches pile up, and that the token it
   begins with is never logged, saved or sent back.
+- That the server starts with good tokens and answers every one, and that a bad one gives exit code 2
+  and a message with no token or name in it (main.tests, test/tokens.py).
 - That a confirmed change survives a crash, a power failure or a bad disk, that copies of a datagram
   that arrive together are acted on once, and that two terminals can't both take the same nights
   (main.tests).

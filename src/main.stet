@@ -14,6 +14,7 @@ import server/saved_state
 import server/slots
 import ./state { database }
 import ./talk
+import ./token_list
 
 // The camp is only read or changed for a datagram whose token has been accepted.
 claim before saved_state.Database.state(_) inside talk.reply_to {
@@ -84,10 +85,14 @@ fn serve(socket: net.Socket, tokens: config.Tokens) {
 // The exit code is 2 for a bad setting, 3 if the data is in use, 4 if it's damaged, and 1 for any
 // other failure.
 fn main() {
+  // Until TOKENS has been accepted, neither the data nor the socket is opened.
+  claim before saved_state.Database.open_in(_, _, _) { token_list.read returned _ }
+  claim before net.listen_udp(_, _) { token_list.read returned _ }
+
   system.private_file_modes()
   options = cli.read<Options>("roster")
   data: Path = options.data?.path() else "data"
-  tokens = config.tokens_from_env("TOKENS")
+  tokens = token_list.read()
   _serving = serving.begin()
   with saved_state.Store = database.open_in(data, saved_state.Options {}) {
     database.upkeep().run(() => {

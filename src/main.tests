@@ -14,7 +14,7 @@ with scenarios
 fn token_of(terminal: Str) -> Text { "{terminal}-0123456789abcdef" }
 
 fn with_server(scenario: fn()) {
-  tokens = "TOKENS=desk:{token_of("desk")},gate:{token_of("gate")},weak:short"
+  tokens = "TOKENS=desk:{token_of("desk")},gate:{token_of("gate")}"
   scenarios.run(main, settings: ["--listen", "127.0.0.1:8090", tokens], scenario)
 }
 

@@ -14,9 +14,7 @@ import ./queries
 import ./receipts { RequestKey }
 import ./refusal { Refusal }
 import ./state { database, State }
-
-// Nothing slows down guesses, so a token that's short enough to guess is never accepted.
-const min_token_size = 16
+import ./token_list { min_token_size }
 
 const search_time_limit = 30s
 

@@ -39,6 +39,11 @@ test "any names that a room can have are listed back" (rooms: List<Name>) {
     .starts_with("OK count={listed.size} rooms={listed.first_items(25).join(",")}")
 }
 
+test "a token under 16 bytes gets no reply, even if it's listed" {
+  Env.vars["TOKENS"] = "weak:0123456789abcde"
+  expect reply_to("0123456789abcde r1 ROOMS", config.tokens_from_env("TOKENS")) is none
+}
+
 type Spaces = Int where 1 <= it <= 3
 
 test "a token and an id get a reply to that id, however they're spaced and whatever follows" (

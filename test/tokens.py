@@ -102,6 +102,19 @@ def check_camp_is_kept():
         assert send(f"{TOKEN} r2 ROOMS") == "r2 OK count=1 rooms=A1"
 
 
+def check_largest_settings():
+    """Linux passes at most 128 KiB in a variable."""
+    longest = [(str(i) * 255, str(i) * 16_384) for i in range(7)]
+    most = [("t", f"{i:016}") for i in range(6_800)]
+    for listed in [longest, most]:
+        tokens = ",".join(f"{name}:{token}" for name, token in listed)
+        expect_refused(f"{tokens},gate:short", hidden=["gate", "short"])
+        with serving(tokens):
+            for _, token in listed:
+                assert send(f"{token} r1 REMOVE room=none") == "r1 ERR no_such_room"
+
+
 check_bad_tokens()
 check_good_tokens()
 check_camp_is_kept()
+check_largest_settings()
