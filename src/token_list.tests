@@ -23,3 +23,8 @@ test "a setting that can't be read is refused, and isn't shown" {
     and complaint.starts_with("TOKENS: it ")
     and not [good, "secret", "desk"].any(word => complaint.contains(word))
 }
+
+test "a token is all that follows the first colon" {
+  expect complaint_about("desk:{good}:x") is none
+  expect complaint_about("desk:a b:{good}") is not none
+}
