@@ -1,27 +1,7 @@
 # Notes
 
 ## Open questions
-SPEC.md is a brief, so these were decided here. Each says what the program does today.
-
-- **Is "eight days on" eight nights or seven?** Eight. The contract's end is the last night that
-  the cycle can claim. A camp whose workers fly out before the last night can send 7/7 for 8/6.
-- **What is a cleaning day?** Each room has a number of them, from 0 to 30, which follow the last
-  night of every stay. A room can't be closed on chosen dates, other than by a booking.
-- **May a day worker sleep in a quiet wing?** No. Quiet wings are kept for night workers, who are
-  offered nothing else. A worker who rotates onto nights has to be sent as a night worker.
-- **What is the longest fit, if rooms take different times to clean?** The one that lets the worker
-  stay the longest and still leave time to clean. Among rooms with the same cleaning time, that's
-  the one whose first clash is the latest.
-- **Are there cycles with several legs, such as 5/2/4/3?** No. A cycle has one run of days on and
-  one of days off.
-- **Who may call?** Only a terminal with a token, since the sender of a datagram can be forged and
-  a roster says where someone sleeps. Every terminal may do everything.
-- **Should each terminal have its own share of searches?** It has none. One that keeps resending a
-  slow search can make the others' searches get `ERR busy`, until 30 s after it stops. The
-  alternative is a quota for each terminal, or to run copies of a search only once.
-- **Should a search offer a room that has 100 bookings?** It does if the room is free, and booking
-  it gets `ERR full room`. Finished bookings count, so a room gets there unless they're canceled.
-  The alternative is to leave such rooms out, or to drop bookings that have finished.
+None.
 
 ## Rules that must always hold
 1. A room is called free only if no night of the stay or its cleaning time overlaps another
@@ -43,6 +23,21 @@ SPEC.md is a brief, so these were decided here. Each says what the program does 
 12. A start that's refused gives away no token, and leaves the camp's data as it was.
 
 ## Other rules
+- Eight days on is eight nights, and the contract's end is the last night that the cycle can claim.
+  A camp whose workers fly out before the last night can send 7/7 for 8/6.
+- Cleaning is a number of days for each room, which follow the last night of every stay. A room
+  can't be closed on chosen dates, other than by a booking.
+- Quiet wings are for night workers only, who are offered nothing else. A worker who rotates onto
+  nights has to be sent as a night worker.
+- The longest fit is the one that lets the worker stay the longest and still leave time to clean.
+  Among rooms with the same cleaning time, that's the one whose first clash is the latest.
+- A cycle has one run of days on and one of days off, so there's none such as 5/2/4/3.
+- Every terminal needs a token, since the sender of a datagram can be forged and a roster says where
+  someone sleeps. Every terminal may do everything.
+- Terminals share the searches, with no quota of their own. One that keeps resending a slow search
+  can make the others' searches get `ERR busy`, until 30 s after it stops.
+- A search offers a free room even if it has 100 bookings, because a room that silently dropped out
+  of searches would stand empty.
 - Extra nights and moved trips count even if they're outside the contract's dates. Shortening a
   contract leaves them in place.
 - Only a trip of the contract can be moved, so a contract can't be shortened to end before the usual

@@ -69,6 +69,10 @@ replies to the last 100,000 commands, even after a restart, and answers a repeat
 So give each new command an ID that the terminal has never used, or it gets an old reply or
 `ERR id_reused`.
 
+**If BOOK gets `ERR full room`, cancel a booking there that has finished, and book again with a new
+ID.** A room holds 100 bookings, and finished ones count until they're canceled. A search still
+offers such a room if it's free. SHOW lists the room's workers, and gives each one's dates.
+
 A search gets `ERR busy` if it takes over 30 s, or if 256 others are under way. Each copy of a search
 is run, so don't resend one in a hurry. Searches don't hold up commands, ROOMS or SHOW.
 

@@ -148,6 +148,23 @@ test "an id stands for one command of one terminal" {
   })
 }
 
+test "a full room is still offered, and is booked with a new id once an old booking is canceled" {
+  with_room(() => {
+    for i in 0..100 {
+      night = "{2017 + i / 10}-01-{10 + 2 * (i % 10)}"
+      stay = "shift=day cycle=1/0 start={night} end={night}"
+      expect ask("desk", "b{i} BOOK room=A1 worker=w{i} {stay}") == "b{i} OK"
+    }
+
+    expect ask("desk", "r1 FIND shift=day cycle=8/6 start=2027-03-01 end=2027-12-31")
+      == "r1 FREE count=1 rooms=A1"
+    expect ask("desk", "r2 {book_ann}") == "r2 ERR full room"
+    expect ask("desk", "r3 CANCEL room=A1 worker=w0") == "r3 OK"
+    expect ask("desk", "r2 {book_ann}") == "r2 ERR full room"
+    expect ask("desk", "r4 {book_ann}") == "r4 OK"
+  })
+}
+
 test "copies of a command that arrive together are run once" {
   with_room(() => {
     replies = simulate(only: [], () => {
