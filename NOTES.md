@@ -11,8 +11,8 @@ None.
 4. Nobody arrives to find their room taken or uncleaned, whatever was booked or changed since.
 5. A night worker is only ever put in a quiet wing.
 6. A change that was confirmed is never lost, and a datagram that arrives twice is acted on once.
-7. A command that fits is accepted, takes its whole effect, and leaves the other rooms alone. One
-   that's refused changes no room.
+7. A command that fits is accepted. It takes its whole effect in all of a booking's rooms or in
+   none, even through a crash, and touches no other room. One that's refused changes no room.
 8. A search that didn't finish is never passed off as an answer.
 9. Without a terminal's token, nobody gets a reply or changes anything. The token that a datagram
    begins with is never logged, saved or sent back.
@@ -21,6 +21,9 @@ None.
 11. If the server says that it's listening, every terminal in TOKENS can get an answer with its
     token.
 12. A start that's refused gives away no token, and leaves the camp's data as it was.
+13. Each night of a booking is held in exactly one room, and no stay is split between rooms.
+14. A plan that's sent back to an unchanged camp is accepted, and no way to book PLAN's request has
+    fewer changes.
 
 ## Other rules
 - Eight days on is eight nights, and the contract's end is the last night that the cycle can claim.
@@ -36,8 +39,8 @@ None.
   someone sleeps. Every terminal may do everything.
 - Terminals share the searches, with no quota of their own. One that keeps resending a slow search
   can make the others' searches get `ERR busy`, until 30 s after it stops.
-- A search offers a free room even if it has 100 bookings, because a room that silently dropped out
-  of searches would stand empty.
+- FIND offers a free room even if it has 100 bookings, because a room that silently dropped out of
+  searches would stand empty. PLAN and REPLAN don't, since a plan has to be accepted.
 - Extra nights and moved trips count even if they're outside the contract's dates. Shortening a
   contract leaves them in place.
 - Only a trip of the contract can be moved, so a contract can't be shortened to end before the usual
@@ -47,6 +50,15 @@ None.
 - An undo has to name an exception exactly as it was given.
 - A worker has at most one booking in a room, but may have others in other rooms, even for the same
   nights. Names are case-sensitive.
+- Every room that a booking names holds it, even with no nights there. Its first room is fixed for
+  good, so only CANCEL lets that one go.
+- A change may name the room that the worker already has. It's kept and shown like any other, and
+  can't fall in the middle of a stay either.
+- If a booking has several faults, the refusal is the first of these that applies in any of its
+  rooms: `bad changes`, `full changes`, `mid_stay`, `no_such_room`, `already_booked`, `wrong_wing`,
+  `clash`, `full room`. AMEND finds the booking and amends its roster before it looks for `mid_stay`.
+- A clash that refuses ROOM never ends with `room=`, even if it's between bookings with changes.
+- REPLAN moves only the stays that no longer fit, so its plan may not have the fewest changes.
 - The server doesn't use today's date. A finished booking stays until it's canceled, and counts
   toward the room's quota and against a longer cleaning time.
 - To book a partial fit, end the contract by `through`, and also leave out or shorten the extra
