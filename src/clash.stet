@@ -1,21 +1,21 @@
 // When two workers would need the same room at once.
 import ./dates { Day }
-import ./roster { Roster }
+import ./nights { Nights }
 
 // How many days a room stays empty after the last night of a stay.
 pub type CleaningDays = Int where 0 <= it <= 30
 
 // Whether the worker sleeps in the room that night, or it's being cleaned after them.
-pub spec fn needs_room(roster: Roster, cleaning: Int, day: Int) -> Bool {
-  any night: Day { roster.has_night(night) and night <= day <= night + cleaning }
+pub spec fn needs_room(nights: Nights, cleaning: Int, day: Int) -> Bool {
+  any night: Day { nights.has_night(night) and night <= day <= night + cleaning }
 }
 
-pub spec fn both_need_room(mine: Roster, theirs: Roster, cleaning: Int, day: Int) -> Bool {
+pub spec fn both_need_room(mine: Nights, theirs: Nights, cleaning: Int, day: Int) -> Bool {
   needs_room(mine, cleaning, day) and needs_room(theirs, cleaning, day)
 }
 
 // Between any night of one worker and any night of the other, there's time to clean the room.
-pub spec fn keep_apart(mine: Roster, theirs: Roster, cleaning: Int) -> Bool {
+pub spec fn keep_apart(mine: Nights, theirs: Nights, cleaning: Int) -> Bool {
   every a: Day, b: Day {
     if mine.has_night(a) and theirs.has_night(b) { a + cleaning < b or b + cleaning < a }
   }
@@ -25,7 +25,7 @@ pub spec fn keep_apart(mine: Roster, theirs: Roster, cleaning: Int) -> Bool {
 //
 // Two nights clash if they're no more than `cleaning` days apart. Whichever worker is further
 // behind than that skips ahead, so there's about one step for each trip.
-pub fn first_clash(mine: Roster, theirs: Roster, cleaning: CleaningDays) -> Day? {
+pub fn first_clash(mine: Nights, theirs: Nights, cleaning: CleaningDays) -> Day? {
   claim (result is none) == keep_apart(mine, theirs, cleaning)
   claim if result is some(found) { both_need_room(mine, theirs, cleaning, found) }
   claim every day: Int {

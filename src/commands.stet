@@ -58,7 +58,7 @@ pub spec fn first_clashes_at(state: State, command: Command, first: Clash) -> Bo
   room = state.rooms.row(room_named_by(command)) else return false
   match command {
     :set_up_room(_, _, cleaning) => room.would_first_overlap(cleaning, first.day)
-    :book(_, occupant) => room.has_first_clash(occupant.roster, first)
+    :book(_, occupant) => room.has_first_clash(occupant.nights(), first)
     :amend(_, worker, amendment) => room.would_first_clash(worker, amendment, first)
     :remove_room(_) | :cancel(_, _) => false
   }

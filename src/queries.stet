@@ -1,6 +1,7 @@
 // The requests that only read, and their replies.
 import ./dates { Day }
 import ./names { Name }
+import ./nights { Nights }
 import ./protocol { Query }
 import ./refusal { Refusal }
 import ./room { Room }
@@ -16,7 +17,9 @@ pub fn run(state: State, query: Query) -> Text {
   claim if query is :find(shift, roster, _) {
     succeeds
       and result.starts_with("FREE ") == any name: Name {
-        state.rooms.row(name) is some(room) and is_for(room, shift) and room.is_free_for(roster)
+        state.rooms.row(name) is some(room)
+          and is_for(room, shift)
+          and room.is_free_for(Nights { roster })
       }
   }
 
@@ -33,7 +36,7 @@ pub fn run(state: State, query: Query) -> Text {
         rooms.has(name)
           == (state.rooms.row(name) is some(room)
             and is_for(room, shift)
-            and room.is_free_for(roster))
+            and room.is_free_for(Nights { roster }))
       }
     }
   }

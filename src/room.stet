@@ -1,8 +1,9 @@
 // One room, and the rules for changing it. Other modules can't write its fields.
 import server/store
 import ./clash { both_need_room, keep_apart, CleaningDays }
-import ./dates { Day }
+import ./dates { Day, Span }
 import ./names { Name }
+import ./nights { Nights }
 import ./refusal { Refusal }
 import ./roster { Amendment, Roster }
 
@@ -17,7 +18,18 @@ pub table Wing.suits(self, shift: Shift) -> Bool {
   _         | _      => false
 }
 
-pub data Occupant { worker: Name, shift: Shift, roster: Roster }
+// One room's part of a booking that has changes. The first room tells whose part it is.
+pub data Share { first_room: Name, periods: List<Span> }
+
+// Without a share, the whole booking is in this room.
+pub data Occupant { worker: Name, shift: Shift, roster: Roster, share: Share? = none }
+
+pub fn Occupant.nights(self) -> Nights {
+  match @share {
+    none => Nights { roster: @roster }
+    some(share) => Nights { roster: @roster, periods: share.periods[..] }
+  }
+}
 
 // A day on which this worker already needs the room.
 pub data Clash { day: Day, worker: Name }
@@ -51,7 +63,7 @@ pub spec fn Room.is_valid(self) -> Bool {
 pub spec fn Room.is_never_shared(self) -> Bool {
   every i in 0..@occupants.size {
     every j in 0..i {
-      keep_apart(@occupants[i].roster, @occupants[j].roster, @cleaning)
+      keep_apart(@occupants[i].nights(), @occupants[j].nights(), @cleaning)
     }
   }
 }
@@ -69,33 +81,33 @@ pub spec fn Room.books_each_worker_once(self) -> Bool {
 
 pub spec fn Room.is_within_quota(self) -> Bool { @occupants.size <= 100 }
 
-pub spec fn Room.clashes_on(self, roster: Roster, day: Int) -> Bool {
-  any occupant in @occupants { both_need_room(roster, occupant.roster, @cleaning, day) }
+pub spec fn Room.clashes_on(self, nights: Nights, day: Int) -> Bool {
+  any occupant in @occupants { both_need_room(nights, occupant.nights(), @cleaning, day) }
 }
 
-pub spec fn Room.is_free_for(self, roster: Roster) -> Bool {
-  every day: Int { not @clashes_on(roster, day) }
+pub spec fn Room.is_free_for(self, nights: Nights) -> Bool {
+  every day: Int { not @clashes_on(nights, day) }
 }
 
-pub spec fn Room.has_first_clash(self, roster: Roster, first: Clash) -> Bool {
+pub spec fn Room.has_first_clash(self, nights: Nights, first: Clash) -> Bool {
   (any occupant in @occupants {
     occupant.worker == first.worker
-      and both_need_room(roster, occupant.roster, @cleaning, first.day)
+      and both_need_room(nights, occupant.nights(), @cleaning, first.day)
   })
     and every day: Int {
-      if @clashes_on(roster, day) { first.day <= day }
+      if @clashes_on(nights, day) { first.day <= day }
     }
 }
 
-// Whether anyone but `worker` needs the room on a day when the roster does.
-pub spec fn Room.others_clash_on(self, worker: Name, roster: Roster, day: Int) -> Bool {
+// Whether anyone but `worker` needs the room on a day when these nights do.
+pub spec fn Room.others_clash_on(self, worker: Name, nights: Nights, day: Int) -> Bool {
   any other in @occupants {
-    other.worker != worker and both_need_room(roster, other.roster, @cleaning, day)
+    other.worker != worker and both_need_room(nights, other.nights(), @cleaning, day)
   }
 }
 
 pub spec fn Room.can_book(self, occupant: Occupant) -> Bool {
-  @is_free_for(occupant.roster)
+  @is_free_for(occupant.nights())
     and (occupant.shift is :night) == (@wing is :quiet)
     and (every other in @occupants { other.worker != occupant.worker })
     and @occupants.size < 100
@@ -105,7 +117,9 @@ pub spec fn Room.can_amend(self, worker: Name, amendment: Amendment) -> Bool {
   any occupant in @occupants {
     occupant.worker == worker
       and occupant.roster.amended(amendment) returns roster
-      and every day: Int { not @others_clash_on(worker, roster, day) }
+      and every day: Int {
+        not @others_clash_on(worker, Occupant { ..occupant, roster }.nights(), day)
+      }
   }
 }
 
@@ -114,7 +128,7 @@ pub spec fn Room.can_set_up(self, wing: Wing, cleaning: Int) -> Bool {
   (every occupant in @occupants { (occupant.shift is :night) == (wing is :quiet) })
     and every i in 0..@occupants.size {
       every j in 0..i {
-        keep_apart(@occupants[i].roster, @occupants[j].roster, cleaning)
+        keep_apart(@occupants[i].nights(), @occupants[j].nights(), cleaning)
       }
     }
 }
@@ -146,10 +160,17 @@ pub spec fn Room.would_first_clash(self, worker: Name, amendment: Amendment, fir
       and (any other in @occupants {
         other.worker == first.worker
           and other.worker != worker
-          and both_need_room(roster, other.roster, @cleaning, first.day)
+          and both_need_room(
+            Occupant { ..occupant, roster }.nights(),
+            other.nights(),
+            @cleaning,
+            first.day,
+          )
       })
       and every day: Int {
-        if @others_clash_on(worker, roster, day) { first.day <= day }
+        if @others_clash_on(worker, Occupant { ..occupant, roster }.nights(), day) {
+          first.day <= day
+        }
       }
   }
 }
@@ -164,7 +185,7 @@ pub spec fn Room.would_first_overlap(self, cleaning: Int, first: Int) -> Bool {
 spec fn overlap_on(occupants: [Occupant], cleaning: Int, day: Int) -> Bool {
   any i in 0..occupants.size {
     any j in 0..i {
-      both_need_room(occupants[i].roster, occupants[j].roster, cleaning, day)
+      both_need_room(occupants[i].nights(), occupants[j].nights(), cleaning, day)
     }
   }
 }
@@ -175,31 +196,32 @@ pub fn Room.new(wing: Wing, cleaning: CleaningDays) -> Room {
   Room { wing, cleaning }
 }
 
-// Returns the roster's earliest clash with any occupant, or none if the room is free for it.
-pub fn Room.first_clash(self, roster: Roster) -> Clash? {
-  claim (result is none) == @is_free_for(roster)
-  claim if result is some(found) { @has_first_clash(roster, found) }
+// Returns the earliest clash with any occupant, or none if the room is free for these nights.
+pub fn Room.first_clash(self, nights: Nights) -> Clash? {
+  claim (result is none) == @is_free_for(nights)
+  claim if result is some(found) { @has_first_clash(nights, found) }
   claim if result is none {
-    every occupant in @occupants { keep_apart(roster, occupant.roster, @cleaning) }
+    every occupant in @occupants { keep_apart(nights, occupant.nights(), @cleaning) }
   }
 
   var earliest: Clash? = none
   for at, occupant in @occupants {
     invariant if earliest is some(found) {
       any other in @occupants {
-        other.worker == found.worker and both_need_room(roster, other.roster, @cleaning, found.day)
+        other.worker == found.worker
+          and both_need_room(nights, other.nights(), @cleaning, found.day)
       }
     }
 
     invariant every other in @occupants[..at] {
       every shared: Int {
-        if both_need_room(roster, other.roster, @cleaning, shared) {
+        if both_need_room(nights, other.nights(), @cleaning, shared) {
           earliest is some(found) and found.day <= shared
         }
       }
     }
 
-    day = clash.first_clash(roster, occupant.roster, @cleaning) else continue
+    day = clash.first_clash(nights, occupant.nights(), @cleaning) else continue
     earliest = earlier(earliest, Clash { day, worker: occupant.worker })
   }
 
@@ -210,12 +232,12 @@ pub fn Room.book(edit self, take occupant: Occupant) {
   claim succeeds == (old self).can_book(occupant)
   claim @occupants == if succeeds { old @occupants + [occupant] } else { old @occupants }
   claim if fails Refusal.clash(day, worker) {
-    @has_first_clash(occupant.roster, Clash { day, worker })
+    @has_first_clash(occupant.nights(), Clash { day, worker })
   }
 
   if @occupants.any(other => other.worker == occupant.worker) { fail Refusal.already_booked }
   if not @wing.suits(occupant.shift) { fail Refusal.wrong_wing }
-  if @first_clash(occupant.roster) is some(found) { fail Refusal.clash(found.day, found.worker) }
+  if @first_clash(occupant.nights()) is some(found) { fail Refusal.clash(found.day, found.worker) }
   if @occupants.size >= max_occupants { fail Refusal.full("room") }
   @occupants.push(occupant)
 }
@@ -261,14 +283,15 @@ pub fn Room.amend(edit self, worker: Name, amendment: Amendment) {
 
   prove was.occupants.has(occupant)
 
-  roster = occupant.roster.amended(amendment)
+  amended = Occupant { ..occupant, roster: occupant.roster.amended(amendment) }
   prove if was.is_valid() {
     every day: Int {
-      changed.clashes_on(roster, day) == was.others_clash_on(worker, roster, day)
+      changed.clashes_on(amended.nights(), day)
+        == was.others_clash_on(worker, amended.nights(), day)
     }
   }
 
-  changed.book(Occupant { ..occupant, roster })
+  changed.book(amended)
   self = changed
 }
 
@@ -295,7 +318,7 @@ pub fn Room.set_up(edit self, wing: Wing, cleaning: CleaningDays) {
     if not wing.suits(occupant.shift) { fail Refusal.wrong_wing }
 
     // A later occupant may clash sooner, so all of them are compared before one is reported.
-    earliest = earlier(earliest, changed.first_clash(occupant.roster))
+    earliest = earlier(earliest, changed.first_clash(occupant.nights()))
     changed.occupants.push(occupant)
   }
 

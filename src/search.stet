@@ -2,6 +2,7 @@
 import server/store
 import ./dates { Day }
 import ./names { Name }
+import ./nights { Nights }
 import ./room { Clash, Room, Shift }
 import ./roster { Roster }
 
@@ -16,7 +17,7 @@ pub data Found { free: List<Name>, longest: PartialFit? }
 pub spec fn is_blocked(room: Room, night: Int) -> Bool {
   any occupant in room.occupants {
     any other: Day {
-      occupant.roster.has_night(other) and night - room.cleaning <= other <= night + room.cleaning
+      occupant.nights().has_night(other) and night - room.cleaning <= other <= night + room.cleaning
     }
   }
 }
@@ -28,7 +29,7 @@ pub spec fn is_lost_by(room: Room, roster: Roster, day: Int) -> Bool {
 }
 
 pub spec fn PartialFit.is_true_of(self, room: Room, roster: Roster) -> Bool {
-  room.has_first_clash(roster, @clash)
+  room.has_first_clash(Nights { roster }, @clash)
     and is_lost_by(room, roster, @first_lost_night)
     and not is_lost_by(room, roster, @first_lost_night - 1)
 }
@@ -40,7 +41,9 @@ pub fn find(rooms: store.Table<Name, Room>, shift: Shift, roster: Roster) -> Fou
   // **Free rooms.** They're exactly those in the right wing with no clash on any day.
   claim every name: Name {
     result.free.has(name)
-      == (rooms.row(name) is some(room) and is_for(room, shift) and room.is_free_for(roster))
+      == (rooms.row(name) is some(room)
+        and is_for(room, shift)
+        and room.is_free_for(Nights { roster }))
   }
 
   // **The longest fit.** Its clash is that room's earliest, and every other room is lost as soon.
@@ -49,7 +52,9 @@ pub fn find(rooms: store.Table<Name, Room>, shift: Shift, roster: Roster) -> Fou
   }
 
   claim every name: Name {
-    if rooms.row(name) is some(room) and is_for(room, shift) and not room.is_free_for(roster) {
+    if rooms.row(name) is some(room)
+        and is_for(room, shift)
+        and not room.is_free_for(Nights { roster }) {
       result.longest is some(fit) and is_lost_by(room, roster, fit.first_lost_night)
     }
   }
@@ -71,10 +76,10 @@ pub fn find(rooms: store.Table<Name, Room>, shift: Shift, roster: Roster) -> Fou
 fn partial_fit(name: Name, room: Room, roster: Roster) -> PartialFit? {
   claim never panics
   claim terminates
-  claim (result is none) == room.is_free_for(roster)
+  claim (result is none) == room.is_free_for(Nights { roster })
   claim if result is some(fit) { fit.room == name and fit.is_true_of(room, roster) }
 
-  clash = try room.first_clash(roster)
+  clash = try room.first_clash(Nights { roster })
   first_lost_night = roster.next_night(clash.day - room.cleaning)
     else panic("a clash is on one of the worker's nights, or in the cleaning after one")
   PartialFit { room: name, clash, first_lost_night }
