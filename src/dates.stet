@@ -4,6 +4,9 @@ import time
 // A night has the date of its evening.
 pub type Day = time.DayNumber
 
+pub const first_day: Day = -719_528
+pub const last_day: Day = 2_932_896
+
 pub fn parse(date: Str) -> Day? { time.Date.parse(date)?.day_number() }
 
 pub fn text(day: Day) -> Text { "{time.Date.from_day_number(day)}" }

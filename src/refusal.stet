@@ -10,6 +10,7 @@ pub type Refusal =
   | not_a_trip(day: Day)  // A move names a day on which no trip begins.
   | contradiction         // Leave overlaps nights that were added, or a trip is moved twice.
   | no_such_exception
+  | mid_stay(day: Day)  // A change of room would split a stay.
   | no_such_room
   | occupied        // The room can't be removed, because it has bookings.
   | already_booked  // The worker has a booking in that room.
@@ -29,6 +30,7 @@ pub fn Refusal.reply(self) -> Text {
     :not_a_trip(day) => "ERR not_a_trip date={dates.text(day)}"
     :contradiction => "ERR contradiction"
     :no_such_exception => "ERR no_such_exception"
+    :mid_stay(day) => "ERR mid_stay date={dates.text(day)}"
     :no_such_room => "ERR no_such_room"
     :occupied => "ERR occupied"
     :already_booked => "ERR already_booked"

@@ -60,6 +60,9 @@ pub spec fn Roster.has_night(self, day: Int) -> Bool {
   @adds(day) or (@contract.has_night(day) and not @removes(day))
 }
 
+// A stay is an unbroken run of nights.
+pub spec fn Roster.is_mid_stay(self, day: Int) -> Bool { @has_night(day) and @has_night(day - 1) }
+
 pub spec fn Exception.touches(self, day: Int, on: Int) -> Bool { @adds(day) or @removes(day, on) }
 
 // Whatever happened to other trips, each day of this one is a whole number of cycles from the
@@ -259,6 +262,12 @@ pub fn Roster.next_night(self, from: Int) -> Day? {
 }
 
 pub fn Roster.first_night(self) -> Day? { @next_night(Int.min_value()) }
+
+pub fn Roster.sleeps_on(self, day: Int) -> Bool {
+  claim result == @has_night(day)
+
+  @next_night(day) is some(night) and night == day
+}
 
 fn Roster.next_added_night(self, from: Int) -> Day? {
   claim if result is some(found) { from <= found and @adds(found) }

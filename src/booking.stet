@@ -1,0 +1,110 @@
+// A whole booking, and which of its nights are slept in each of its rooms.
+import server/store
+import ./dates { Day, Span }
+import ./names { Name }
+import ./refusal { Refusal }
+import ./room { Occupant, Share, Shift }
+import ./roster { Amendment, Roster }
+
+pub const max_changes = 100
+
+// From that night until the next change, the worker sleeps in that room.
+pub data Change { from: Day, room: Name }
+
+pub type Changes = List<Change>
+  where it.size <= max_changes and every j in 0..it.size {
+    every i in 0..j { it[i].from < it[j].from }
+  }
+
+pub type Booking {
+  pub readonly worker: Name,
+  pub readonly shift: Shift,
+  pub readonly roster: Roster,
+  pub readonly first_room: Name,
+  pub readonly changes: Changes,
+}
+  claim every change in @changes { not @roster.is_mid_stay(change.from) }
+
+pub Booking is store.Row
+
+// ## What a booking means
+
+// The room holds the booking, whether or not the worker has any nights there.
+pub spec fn Booking.names(self, room: Name) -> Bool {
+  room == @first_room or any change in @changes { change.room == room }
+}
+
+// Whether that's the worker's room on that day: the latest change's, or else the first room.
+pub spec fn Booking.gives(self, room: Name, day: Int) -> Bool {
+  (room == @first_room and every change in @changes { day < change.from })
+    or any latest in @changes {
+      latest.room == room and latest.from <= day and every change in @changes {
+        if change.from <= day { change.from <= latest.from }
+      }
+    }
+}
+
+// ## Making one
+
+pub fn Booking.new(
+  worker: Name,
+  shift: Shift,
+  roster: Roster,
+  first_room: Name,
+  changes: Changes = [],
+) -> Booking {
+  claim succeeds == every change in changes { not roster.is_mid_stay(change.from) }
+  claim if succeeds {
+    result.worker == worker
+      and result.shift == shift
+      and result.roster == roster
+      and result.first_room == first_room
+      and result.changes == changes
+  }
+
+  for change in changes {
+    if roster.sleeps_on(change.from) and roster.sleeps_on(change.from - 1) {
+      fail Refusal.mid_stay(change.from)
+    }
+  }
+
+  Booking { worker, shift, roster, first_room, changes }
+}
+
+// Without new changes, it keeps those that it has.
+pub fn Booking.amended(self, amendment: Amendment, changes: Changes?) -> Booking {
+  Booking(@worker, @shift, @roster.amended(amendment), @first_room, changes else @changes)
+}
+
+// ## Its rooms
+
+// Each comes once, in order of name.
+pub fn Booking.rooms(self) -> List<Name> {
+  var rooms = @changes.map(change => change.room)
+  rooms.push(@first_room)
+  rooms.sort()
+  rooms.dedup()
+  rooms
+}
+
+// What that room holds of the booking.
+pub fn Booking.occupant_of(self, room: Name) -> Occupant {
+  share: Share? = if @changes.is_empty() {
+    none
+  } else {
+    Share { first_room: @first_room, periods: @periods_in(room) }
+  }
+
+  Occupant { worker: @worker, shift: @shift, roster: @roster, share }
+}
+
+fn Booking.periods_in(self, room: Name) -> List<Span> {
+  var periods = List<Span>(), first = dates.first_day, is_here = room == @first_room
+  for change in @changes {
+    if is_here and first < change.from { periods.push(Span { first, last: change.from - 1 }) }
+    (first, is_here) = (change.from, change.room == room)
+  }
+
+  if is_here { periods.push(Span { first, last: dates.last_day }) }
+  periods
+}
