@@ -73,6 +73,18 @@ pub fn Booking.new(
 
 // Without new changes, it keeps those that it has.
 pub fn Booking.amended(self, amendment: Amendment, changes: Changes?) -> Booking {
+  spec wanted = changes else @changes
+  claim succeeds
+    == (@roster.amended(amendment) returns roster
+      and every change in wanted { not roster.is_mid_stay(change.from) })
+  claim if succeeds {
+    result.worker == @worker
+      and result.shift == @shift
+      and result.roster == @roster.amended(amendment)
+      and result.first_room == @first_room
+      and result.changes == wanted
+  }
+
   Booking(@worker, @shift, @roster.amended(amendment), @first_room, changes else @changes)
 }
 

@@ -21,3 +21,47 @@ pub fn camp_after(requests: [Str]) -> State {
 
   state
 }
+
+// Sends each request in turn, and expects its reply.
+pub fn expect_replies(edit state: State, exchanges: [(Str, Str)]) {
+  for (request, reply) in exchanges {
+    expect (request, send(edit state, request)[..]) == (request, reply)
+  }
+}
+
+// Ann's second trip is two nights late, and then runs into Bob's.
+pub const late_trip = "move=2027-03-15:2027-03-17..2027-03-23"
+
+pub const ann_and_bob: List<Text> = [
+  "ROOM room=A1 wing=ordinary cleaning=1",
+  "ROOM room=A2 wing=ordinary cleaning=1",
+  "ROOM room=A3 wing=ordinary cleaning=1",
+  "ROOM room=Q1 wing=quiet cleaning=1",
+  "BOOK room=A1 worker=ann shift=day cycle=7/7 start=2027-03-01 end=2027-04-04",
+  "BOOK room=A1 worker=bob shift=day cycle=5/9 start=2027-03-09 end=2027-04-10",
+]
+
+// Each room is taken for one night in May.
+pub const three_visitors: List<Text> = [
+  "ROOM room=B1 wing=ordinary cleaning=0",
+  "ROOM room=B2 wing=ordinary cleaning=0",
+  "ROOM room=B3 wing=ordinary cleaning=0",
+  "BOOK room=B1 worker=x shift=day cycle=1/0 start=2027-05-10 end=2027-05-10",
+  "BOOK room=B2 worker=y shift=day cycle=1/0 start=2027-05-17 end=2027-05-17",
+  "BOOK room=B3 worker=z shift=day cycle=1/0 start=2027-05-03 end=2027-05-03",
+]
+
+// D1 has 100 bookings, all in 2026, and D2 has none.
+pub fn camp_with_full_room() -> State {
+  var state =
+    camp_after(["ROOM room=D1 wing=ordinary cleaning=0", "ROOM room=D2 wing=ordinary cleaning=0"])
+  for i in 0..100 {
+    night = "2026-{(1 + i / 10).zero_pad(2)}-{10 + i % 10}"
+    expect send(
+      edit state,
+      "BOOK room=D1 worker=w{i} shift=day cycle=1/0 start={night} end={night}",
+    ) == "OK"
+  }
+
+  state
+}

@@ -3,63 +3,67 @@ import ./names { Name }
 import ./protocol { Command }
 import ./receipts { RequestKey }
 import ./refusal { Refusal }
-import ./room { Clash, Room }
+import ./room { Clash }
 import ./state { State }
 
 // ## What each command means
 
-pub spec fn room_named_by(command: Command) -> Name {
-  match command {
-    :set_up_room(name, _, _)
-      | :remove_room(name)
-      | :book(name, _)
-      | :amend(name, _, _)
-      | :cancel(name, _) => name
-  }
-}
-
 pub spec fn is_acceptable(state: State, command: Command) -> Bool {
-  room = state.rooms.row(room_named_by(command))
-    else return command is :set_up_room(_, _, _) and state.rooms.size() < 10_000
   match command {
-    :set_up_room(_, wing, cleaning) => room.can_set_up(wing, cleaning)
-    :remove_room(_) => room.occupants.is_empty()
-    :book(_, occupant) => room.can_book(occupant)
-    :amend(_, worker, amendment) => room.can_amend(worker, amendment)
-    :cancel(_, worker) => any occupant in room.occupants { occupant.worker == worker }
+    :set_up_room(name, wing, cleaning) => {
+      room = state.rooms.row(name) else return state.rooms.size() < 10_000
+      room.can_set_up(wing, cleaning)
+    }
+    :remove_room(name) => state.rooms.row(name) is some(room) and room.occupants.is_empty()
+    :book(booking) => state.can_book(booking)
+    :amend(name, worker, amendment, changes) => state.booking(name, worker) returns was
+      and was.amended(amendment, changes) returns now
+      and state.without(was) returns rest
+      and rest.can_book(now)
+    :cancel(name, worker) => state.rooms.row(name) is some(room)
+      and any occupant in room.occupants { occupant.worker == worker }
   }
 }
 
-// Whether the command turns its room from `was` into `now`. None stands for no such room.
-pub spec fn turns(command: Command, was: Room?, now: Room?) -> Bool {
-  match (command, was, now) {
-    (:set_up_room(_, wing, cleaning), none, some(after)) =>
-      after.wing == wing and after.cleaning == cleaning and after.occupants.is_empty()
-    (:set_up_room(_, wing, cleaning), some(before), some(after)) =>
-      after.wing == wing and after.cleaning == cleaning and after.occupants == before.occupants
-    (:remove_room(_), some(_), none) => true
-    (:book(_, occupant), some(before), some(after)) => after.is_booked(before, occupant)
-    (:amend(_, worker, amendment), some(before), some(after)) =>
-      after.is_amended(before, worker, amendment)
-    (:cancel(_, worker), some(before), some(after)) => after.is_canceled(before, worker)
-    else => false
-  }
-}
-
-// The command has had its effect on the room that it names, and on no other.
+// The command has had its effect on each of its rooms, and on no other.
 pub spec fn is_carried_out(command: Command, before: State, after: State) -> Bool {
-  name = room_named_by(command)
-  turns(command, before.rooms.row(name), after.rooms.row(name)) and every other: Name {
+  match command {
+    :set_up_room(name, wing, cleaning) => after.rooms.row(name) is some(room)
+      and room.wing == wing
+      and room.cleaning == cleaning
+      and room.occupants == (before.rooms.row(name)?.occupants else [])
+      and differ_only_in(name, before, after)
+    :remove_room(name) => before.rooms.row(name) is not none
+      and after.rooms.row(name) is none
+      and differ_only_in(name, before, after)
+    :book(booking) => after.is_booked(before, booking)
+    :amend(name, worker, amendment, changes) => before.booking(name, worker) returns was
+      and was.amended(amendment, changes) returns now
+      and before.without(was) returns rest
+      and rest.is_canceled(before, was)
+      and after.is_booked(rest, now)
+    :cancel(name, worker) =>
+      before.booking(name, worker) returns was and after.is_canceled(before, was)
+  }
+}
+
+spec fn differ_only_in(name: Name, before: State, after: State) -> Bool {
+  every other: Name {
     if other != name { identical(after.rooms.row(other), before.rooms.row(other)) }
   }
 }
 
-pub spec fn first_clashes_at(state: State, command: Command, first: Clash) -> Bool {
-  room = state.rooms.row(room_named_by(command)) else return false
+// `place` is the room that the refusal names, if it names one.
+pub spec fn first_clashes_at(state: State, command: Command, place: Name?, first: Clash) -> Bool {
   match command {
-    :set_up_room(_, _, cleaning) => room.would_first_overlap(cleaning, first.day)
-    :book(_, occupant) => room.has_first_clash(occupant.nights(), first)
-    :amend(_, worker, amendment) => room.would_first_clash(worker, amendment, first)
+    :set_up_room(name, _, cleaning) => place is none
+      and state.rooms.row(name) is some(room)
+      and room.would_first_overlap(cleaning, first.day)
+    :book(booking) => state.has_first_clash(booking, place, first)
+    :amend(name, worker, amendment, changes) => state.booking(name, worker) returns was
+      and was.amended(amendment, changes) returns now
+      and state.without(was) returns rest
+      and rest.has_first_clash(now, place, first)
     :remove_room(_) | :cancel(_, _) => false
   }
 }
@@ -80,11 +84,7 @@ pub fn run_once(edit state: State, key: RequestKey, request: [u8], command: Comm
   // A new command gets OK exactly when it has been carried out, and its reply is remembered.
   claim if is_new and was.is_valid() { (result == "OK") == is_acceptable(was, command) }
   claim if is_new {
-    if result == "OK" {
-      is_carried_out(command, was, state)
-    } else {
-      identical(state.rooms, was.rooms)
-    }
+    if result == "OK" { is_carried_out(command, was, state) } else { state.has_same_camp(was) }
   }
 
   claim if is_new and was.is_valid() {
@@ -103,7 +103,11 @@ pub fn run(edit state: State, command: Command) -> Text {
   claim if succeeds { result == "OK" and is_carried_out(command, old state, state) }
   claim if fails { identical(state, old state) }
   claim if (old state).is_valid() and fails Refusal.clash(day, worker) {
-    first_clashes_at(old state, command, Clash { day, worker })
+    first_clashes_at(old state, command, none, Clash { day, worker })
+  }
+
+  claim if (old state).is_valid() and fails Refusal.clash_in(room, day, worker) {
+    first_clashes_at(old state, command, room, Clash { day, worker })
   }
 
   claim identical(state.receipts, old state.receipts)
@@ -111,10 +115,12 @@ pub fn run(edit state: State, command: Command) -> Text {
   match command {
     :set_up_room(name, wing, cleaning) => state.set_up_room(name, wing, cleaning)
     :remove_room(name) => state.remove_room(name)
-    :book(name, occupant) => state.change_room(name, room => room.book(occupant))
-    :amend(name, worker, amendment) =>
-      state.change_room(name, room => room.amend(worker, amendment))
-    :cancel(name, worker) => state.change_room(name, room => { _ = room.cancel(worker) })
+    :book(booking) => state.book(booking)
+    :amend(name, worker, amendment, changes) => {
+      was = state.booking(name, worker)
+      state.replace(was, was.amended(amendment, changes))
+    }
+    :cancel(name, worker) => state = state.without(state.booking(name, worker))
   }
 
   "OK"

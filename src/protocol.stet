@@ -1,10 +1,11 @@
 // Parses a request. README.md describes the protocol.
+import ./booking { max_changes, Booking, Change, Changes }
 import ./clash { CleaningDays }
 import ./dates
 import ./fields { Fields }
 import ./names { Name }
 import ./refusal { Refusal }
-import ./room { Occupant, Shift, Wing }
+import ./room { Shift, Wing }
 import ./roster { Amendment, Contract, DaysOff, DaysOn, Exception, Roster }
 
 pub type Request = query(Query) | command(Command)
@@ -19,8 +20,8 @@ pub type Query =
 pub type Command =
   | set_up_room(room: Name, wing: Wing, cleaning: CleaningDays)
   | remove_room(room: Name)
-  | book(room: Name, occupant: Occupant)
-  | amend(room: Name, worker: Name, amendment: Amendment)
+  | book(Booking)
+  | amend(room: Name, worker: Name, amendment: Amendment, changes: Changes?)
   | cancel(room: Name, worker: Name)
 
 pub fn parse(text: [u8]) -> Request {
@@ -54,16 +55,24 @@ fn read_command(verb: Str, edit fields: Fields) -> Command {
       fields.required("cleaning", text => CleaningDays.of(try text.parse_digits(10))),
     )
     "REMOVE" => :remove_room(fields.name("room"))
-    "BOOK" => :book(fields.name("room"), Occupant {
-      worker: fields.name("worker"),
-      shift: read_shift(edit fields),
-      roster: read_roster(edit fields),
-    })
-    "AMEND" => :amend(fields.name("room"), fields.name("worker"), Amendment {
-      end: fields.optional("end", dates.parse),
-      undone: read_exceptions(edit fields, prefix: "undo-"),
-      added: read_exceptions(edit fields),
-    })
+    "BOOK" => {
+      room = fields.name("room")
+      :book(
+        Booking(
+          fields.name("worker"),
+          read_shift(edit fields),
+          read_roster(edit fields),
+          room,
+          read_changes(edit fields) else [],
+        )
+      )
+    }
+    "AMEND" => :amend(
+      fields.name("room"),
+      fields.name("worker"),
+      read_amendment(edit fields),
+      read_changes(edit fields),
+    )
     "CANCEL" => :cancel(fields.name("room"), fields.name("worker"))
     else => fail Refusal.unknown_command
   }
@@ -82,6 +91,21 @@ fn read_roster(edit fields: Fields) -> Roster {
   Roster(contract, read_exceptions(edit fields))
 }
 
+fn read_amendment(edit fields: Fields) -> Amendment {
+  Amendment {
+    end: fields.optional("end", dates.parse),
+    undone: read_exceptions(edit fields, prefix: "undo-"),
+    added: read_exceptions(edit fields),
+  }
+}
+
+// Returns none if the field is absent.
+fn read_changes(edit fields: Fields) -> Changes? {
+  changes = try fields.optional("changes", parse_changes)
+  if changes.size > max_changes { fail Refusal.full("changes") }
+  changes
+}
+
 fn read_exceptions(edit fields: Fields, prefix: Str = "") -> List<Exception> {
   fields.repeated("{prefix}leave", text => Exception.leave(try dates.parse_span(text)))
     + fields.repeated("{prefix}extra", text => Exception.extra(try dates.parse_span(text)))
@@ -92,6 +116,20 @@ fn read_exceptions(edit fields: Fields, prefix: Str = "") -> List<Exception> {
 fn parse_move(text: Str) -> Exception? {
   (trip, nights) = text.cut(':')
   Exception.move(try dates.parse(trip), try dates.parse_span(try nights))
+}
+
+// Reads "none" or "2027-03-17:A2,2027-03-29:A1".
+fn parse_changes(text: Str) -> List<Change>? {
+  var changes = List<Change>()
+  if text == "none" { return changes }
+  for item in text.split(',') {
+    (date, room) = item.cut(':')
+    from = try dates.parse(date)
+    if changes.last() is some(previous) and previous.from >= from { return none }
+    changes.push(Change { from, room: try Name.of(try room) })
+  }
+
+  changes
 }
 
 // Reads "8/6".

@@ -54,6 +54,31 @@ test "an exception's dates are checked" {
   }
 }
 
+test "a list of changes is checked" {
+  most = List.filled_by(100, i => "{2100 + i}-01-01:A2").join(",")
+  request = each(
+    "BOOK room=A1 worker=ann shift=day cycle=8/6 start=2027-03-01 end=2027-12-31",
+    "AMEND room=A1 worker=ann",
+  )
+  for (changes, reply) in [
+    ("none", "none"),
+    ("2027-03-15:none", "none"),
+    (most, "none"),
+    ("{most},2200-01-01:A2", "ERR full changes"),
+    ("{most},2199-01-01:A2", "ERR bad changes"),
+    ("2027-03-15:A2,2027-03-15:A3", "ERR bad changes"),
+    ("2027-03-15:A2,", "ERR bad changes"),
+    ("2027-03-15:A2:A3", "ERR bad changes"),
+    ("2027-03-15:", "ERR bad changes"),
+    ("2027-03-15", "ERR bad changes"),
+    ("2027-02-29:A2", "ERR bad changes"),
+    ("", "ERR bad changes"),
+    ("none changes=none", "ERR bad changes"),
+  ] {
+    expect refusal_of("{request} changes={changes}") == reply
+  }
+}
+
 test "no bytes make the parser panic" (bytes: List<u8>) {
   _ = parse(bytes) catch _ { return }
 }

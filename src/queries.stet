@@ -1,9 +1,9 @@
 // The requests that only read, and their replies.
+import ./booking { Booking }
 import ./dates { Day }
 import ./names { Name }
 import ./nights { Nights }
 import ./protocol { Query }
-import ./refusal { Refusal }
 import ./room { Room }
 import ./roster { Contract, Roster }
 import ./search { is_for, Found }
@@ -63,9 +63,9 @@ pub fn run(state: State, query: Query) -> Text {
     :list_rooms(after) => "OK {page_of(state.rooms.all().keys(), after)}"
     :show_room(name) => "OK {room_fields(state.room(name))}"
     :show_booking(name, worker) => {
-      occupants = state.room(name).occupants
-      occupant = occupants.first_where(other => other.worker == worker) else fail Refusal.not_booked
-      "OK shift={occupant.shift.name} {roster_fields(occupant.roster)}"
+      booking = state.booking(name, worker)
+      rooms = if booking.changes.is_empty() { "" } else { " {itinerary_fields(booking)}" }
+      "OK shift={booking.shift.name} {roster_fields(booking.roster)}{rooms}"
     }
   }
 }
@@ -88,6 +88,12 @@ fn roster_fields(roster: Roster) -> Text {
   }
 
   fields
+}
+
+// Writes a booking's rooms as BOOK and AMEND read them.
+fn itinerary_fields(booking: Booking) -> Text {
+  changes = booking.changes.map(change => "{dates.text(change.from)}:{change.room}")
+  "room={booking.first_room} changes={if changes.is_empty() { "none" } else { changes.join(",") }}"
 }
 
 fn found_reply(found: Found, roster: Roster, after: Name?) -> Text {

@@ -17,7 +17,8 @@ pub type Refusal =
   | not_booked
   | wrong_wing
   | clash(day: Day, worker: Name)
-  | full(what: Text)  // The camp, the room or the roster has reached its quota.
+  | clash_in(room: Name, day: Day, worker: Name)  // For a booking that has changes.
+  | full(what: Text)  // The camp, the room, the roster or the changes have reached their quota.
 
 pub fn Refusal.reply(self) -> Text {
   claim result.starts_with("ERR ")
@@ -37,6 +38,7 @@ pub fn Refusal.reply(self) -> Text {
     :not_booked => "ERR not_booked"
     :wrong_wing => "ERR wrong_wing"
     :clash(day, worker) => "ERR clash date={dates.text(day)} with={worker}"
+    :clash_in(room, day, worker) => "ERR clash date={dates.text(day)} with={worker} room={room}"
     :full(what) => "ERR full {what}"
   }
 }

@@ -5,7 +5,7 @@ import ./dates { Day, Span }
 import ./names { Name }
 import ./nights { Nights }
 import ./refusal { Refusal }
-import ./roster { Amendment, Roster }
+import ./roster { Roster }
 
 const max_occupants = 100
 
@@ -99,28 +99,11 @@ pub spec fn Room.has_first_clash(self, nights: Nights, first: Clash) -> Bool {
     }
 }
 
-// Whether anyone but `worker` needs the room on a day when these nights do.
-pub spec fn Room.others_clash_on(self, worker: Name, nights: Nights, day: Int) -> Bool {
-  any other in @occupants {
-    other.worker != worker and both_need_room(nights, other.nights(), @cleaning, day)
-  }
-}
-
 pub spec fn Room.can_book(self, occupant: Occupant) -> Bool {
   @is_free_for(occupant.nights())
     and (occupant.shift is :night) == (@wing is :quiet)
     and (every other in @occupants { other.worker != occupant.worker })
     and @occupants.size < 100
-}
-
-pub spec fn Room.can_amend(self, worker: Name, amendment: Amendment) -> Bool {
-  any occupant in @occupants {
-    occupant.worker == worker
-      and occupant.roster.amended(amendment) returns roster
-      and every day: Int {
-        not @others_clash_on(worker, Occupant { ..occupant, roster }.nights(), day)
-      }
-  }
 }
 
 // Everyone in the room would still be in the right wing, with time to clean between their stays.
@@ -140,38 +123,6 @@ pub spec fn Room.is_booked(self, was: Room, occupant: Occupant) -> Bool {
 pub spec fn Room.is_canceled(self, was: Room, worker: Name) -> Bool {
   @wing == was.wing and @cleaning == was.cleaning and any at, occupant in was.occupants {
     occupant.worker == worker and @occupants == was.occupants.without(at)
-  }
-}
-
-// The worker's booking has the amended roster, and nothing else differs but the bookings' order.
-pub spec fn Room.is_amended(self, was: Room, worker: Name, amendment: Amendment) -> Bool {
-  @wing == was.wing and @cleaning == was.cleaning and any at, occupant in was.occupants {
-    occupant.worker == worker
-      and occupant.roster.amended(amendment) returns roster
-      and @occupants == was.occupants.without(at) + [Occupant { ..occupant, roster }]
-  }
-}
-
-// Whether that's the amended roster's earliest clash with anyone else in the room.
-pub spec fn Room.would_first_clash(self, worker: Name, amendment: Amendment, first: Clash) -> Bool {
-  any occupant in @occupants {
-    occupant.worker == worker
-      and occupant.roster.amended(amendment) returns roster
-      and (any other in @occupants {
-        other.worker == first.worker
-          and other.worker != worker
-          and both_need_room(
-            Occupant { ..occupant, roster }.nights(),
-            other.nights(),
-            @cleaning,
-            first.day,
-          )
-      })
-      and every day: Int {
-        if @others_clash_on(worker, Occupant { ..occupant, roster }.nights(), day) {
-          first.day <= day
-        }
-      }
   }
 }
 
@@ -242,57 +193,13 @@ pub fn Room.book(edit self, take occupant: Occupant) {
   @occupants.push(occupant)
 }
 
-pub fn Room.cancel(edit self, worker: Name) -> Occupant {
+pub fn Room.cancel(edit self, worker: Name) {
   claim succeeds == (old @occupants).any(occupant => occupant.worker == worker)
   claim if fails { identical(self, old self) }
-  claim if succeeds {
-    result.worker == worker and any at in 0..old @occupants.size {
-      result == (old @occupants)[at] and @occupants == (old @occupants).without(at)
-    }
-  }
+  claim if succeeds { @is_canceled(old self, worker) }
 
   at = @occupants.find_where(occupant => occupant.worker == worker) else fail Refusal.not_booked
-  @occupants.remove(at)
-}
-
-// The amended roster has to fit as a new booking would, since someone else may have taken the
-// nights that it had given up.
-pub fn Room.amend(edit self, worker: Name, amendment: Amendment) {
-  spec was = old self
-  claim if fails { identical(self, was) }
-  claim if succeeds { @is_amended(was, worker, amendment) }
-  claim every other in old @occupants { other.worker == worker or @occupants.has(other) }
-  claim if was.is_valid() { succeeds == was.can_amend(worker, amendment) }
-  claim if was.is_valid() and fails Refusal.clash(day, named) {
-    was.would_first_clash(worker, amendment, Clash { day, worker: named })
-  }
-
-  var changed = copy self
-  occupant = changed.cancel(worker)
-
-  // The worker had just that one booking, so those that are left are exactly everyone else's.
-  prove if was.is_valid() {
-    every other in was.occupants {
-      if other.worker == worker { other == occupant } else { changed.occupants.has(other) }
-    }
-  }
-
-  prove if was.is_valid() {
-    every other in changed.occupants { other.worker != worker and was.occupants.has(other) }
-  }
-
-  prove was.occupants.has(occupant)
-
-  amended = Occupant { ..occupant, roster: occupant.roster.amended(amendment) }
-  prove if was.is_valid() {
-    every day: Int {
-      changed.clashes_on(amended.nights(), day)
-        == was.others_clash_on(worker, amended.nights(), day)
-    }
-  }
-
-  changed.book(amended)
-  self = changed
+  _ = @occupants.remove(at)
 }
 
 // Changes the room's wing and cleaning time, if everyone in it could still have booked it.

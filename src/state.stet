@@ -1,16 +1,20 @@
 // The saved data.
 import server/saved_state
 import server/store
+import ./booking { Booking }
 import ./clash { CleaningDays }
 import ./names { Name }
 import ./receipts { Receipts }
 import ./refusal { Refusal }
-import ./room { Room, Wing }
+import ./room { Clash, Room, Wing }
 
 const max_rooms = 10_000
 
 pub type State {
   pub readonly rooms: store.Table<Name, Room> = store.Table(max_rows: max_rooms),
+  // The bookings that have changes, by first room and worker. Each of their rooms keeps only its
+  // own share, so a list of changes isn't saved again whenever one of those rooms is.
+  pub readonly with_changes: store.Table<(Name, Name), Booking> = store.Table(),
   pub receipts: Receipts = Receipts.new(),
 }
 
@@ -28,16 +32,105 @@ pub State is saved_state.Stored {
       // Every change leaves a receipt, and the last 100,000 are kept, as README.md promises.
       proved require if before.is_valid() {
         after.receipts.keeps_last(100_000, before.receipts)
-          or (identical(after.rooms, before.rooms) and identical(after.receipts, before.receipts))
+          or (after.has_same_camp(before) and identical(after.receipts, before.receipts))
       }
     }
   }
 }
 
 pub spec fn State.is_valid(self) -> Bool {
-  @receipts.is_valid() and every name: Name {
+  @receipts.is_valid() and @has_valid_rooms() and @keeps_bookings_whole()
+}
+
+pub spec fn State.has_valid_rooms(self) -> Bool {
+  every name: Name {
     if @rooms.row(name) is some(room) { room.is_valid() }
   }
+}
+
+// A booking that has changes is in every room that it names, and no room has a share of any other.
+pub spec fn State.keeps_bookings_whole(self) -> Bool {
+  (every first_room: Name, worker: Name {
+    if @with_changes.row((first_room, worker)) is some(booking) {
+      booking.first_room == first_room
+        and booking.worker == worker
+        and not booking.changes.is_empty()
+        and @holds(booking)
+    }
+  })
+    and every name: Name {
+      if @rooms.row(name) is some(room) {
+        every occupant in room.occupants {
+          if occupant.share is some(share) {
+            @with_changes.row((share.first_room, occupant.worker)) is some(booking)
+              and booking.names(name)
+          }
+        }
+      }
+    }
+}
+
+pub spec fn State.holds(self, booking: Booking) -> Bool {
+  every name: Name {
+    if booking.names(name) {
+      @rooms.row(name) is some(room) and room.occupants.has(booking.occupant_of(name))
+    }
+  }
+}
+
+pub spec fn State.has_same_camp(self, other: State) -> Bool {
+  identical(@rooms, other.rooms) and identical(@with_changes, other.with_changes)
+}
+
+pub spec fn State.can_book(self, booking: Booking) -> Bool {
+  every name: Name {
+    if booking.names(name) {
+      @rooms.row(name) is some(room) and room.can_book(booking.occupant_of(name))
+    }
+  }
+}
+
+// Each room that the booking names has taken its part, and no other room has changed.
+pub spec fn State.is_booked(self, was: State, booking: Booking) -> Bool {
+  every name: Name {
+    if booking.names(name) {
+      was.rooms.row(name) is some(before)
+        and @rooms.row(name) is some(after)
+        and after.is_booked(before, booking.occupant_of(name))
+    } else {
+      identical(@rooms.row(name), was.rooms.row(name))
+    }
+  }
+}
+
+// Each room that the booking names has let it go, and no other room has changed.
+pub spec fn State.is_canceled(self, was: State, booking: Booking) -> Bool {
+  every name: Name {
+    if booking.names(name) {
+      was.rooms.row(name) is some(before)
+        and @rooms.row(name) is some(after)
+        and after.is_canceled(before, booking.worker)
+    } else {
+      identical(@rooms.row(name), was.rooms.row(name))
+    }
+  }
+}
+
+// Whether that's the booking's earliest clash in any of its rooms. A refusal names the room exactly
+// if the booking has changes.
+pub spec fn State.has_first_clash(self, booking: Booking, named: Name?, first: Clash) -> Bool {
+  place = named else booking.first_room
+  (named is none) == booking.changes.is_empty()
+    and booking.names(place)
+    and (@rooms.row(place) is some(room)
+      and room.has_first_clash(booking.occupant_of(place).nights(), first))
+    and every name: Name, day: Int {
+      if booking.names(name)
+          and @rooms.row(name) is some(other)
+          and other.clashes_on(booking.occupant_of(name).nights(), day) {
+        first.day <= day
+      }
+    }
 }
 
 // The store begins with the fields' defaults.
@@ -66,4 +159,71 @@ pub fn State.set_up_room(edit self, name: Name, wing: Wing, cleaning: CleaningDa
 pub fn State.remove_room(edit self, name: Name) {
   if not @room(name).occupants.is_empty() { fail Refusal.occupied }
   @rooms.remove(name)
+}
+
+// Finds the whole booking, through any of its rooms.
+pub fn State.booking(self, name: Name, worker: Name) -> Booking {
+  occupants = @room(name).occupants
+  occupant = occupants.first_where(other => other.worker == worker) else fail Refusal.not_booked
+  share = occupant.share else return Booking(worker, occupant.shift, occupant.roster, name)
+  @with_changes.get((share.first_room, worker)) else panic("a share is saved with its booking")
+}
+
+// Every room is tried, since a later one may clash sooner. If any refuses, none is changed.
+pub fn State.book(edit self, booking: Booking) {
+  var rooms = copy @rooms, first_refusal: (Refusal, Name)? = none
+  for name in booking.rooms() {
+    {
+      var room = @room(name)
+      room.book(booking.occupant_of(name))
+      rooms.put(name, room)
+    } catch refusal {
+      if first_refusal is some((first, _)) and rank(first) <= rank(refusal) { continue }
+      first_refusal = (refusal, name)
+    }
+  }
+
+  if first_refusal is some((refusal, name)) {
+    if refusal is :clash(day, worker) and not booking.changes.is_empty() {
+      fail Refusal.clash_in(name, day, worker)
+    }
+
+    fail refusal
+  }
+
+  @rooms = rooms
+  if not booking.changes.is_empty() {
+    @with_changes.put((booking.first_room, booking.worker), booking)
+  }
+}
+
+// The order in which one room gives its refusals also decides among several rooms.
+fn rank(refusal: Refusal) -> (Int, Int) {
+  match refusal {
+    :no_such_room => (0, 0)
+    :already_booked => (1, 0)
+    :wrong_wing => (2, 0)
+    :clash(day, _) => (3, day)
+    else => (4, 0)
+  }
+}
+
+// The camp as it would be if this booking of its own were canceled.
+pub fn State.without(self, booking: Booking) -> State {
+  var rest = copy self
+  for name in booking.rooms() { rest.change_room(name, room => room.cancel(booking.worker)) }
+
+  if not booking.changes.is_empty() {
+    rest.with_changes.remove((booking.first_room, booking.worker))
+  }
+
+  rest
+}
+
+// The new booking has to fit as any other would, since someone else may have taken the nights that
+// the old one had given up.
+pub fn State.replace(edit self, was: Booking, now: Booking) {
+  var changed = @without(was)
+  changed.book(now)
+  self = changed
 }
