@@ -4,24 +4,56 @@ import time
 import ./model { Sample, SampleException, SmallCleaning, SmallDay }
 
 // There are few rooms and workers, so that steps often meet.
-pub type Door = a | b
+pub type Door = a | b | c
 pub type Worker = ann | bob | cy
+
+// Changes of room, in any order. Of those on one day, the first is used.
+pub type Switches = List<(SmallDay, Door)> where it.size <= 3
 
 pub type Step =
   | set_up(Door, is_quiet: Bool, SmallCleaning)
   | remove(Door)
-  | book(Door, Worker, is_night: Bool, Sample)
+  | book(Door, Worker, is_night: Bool, Sample, Switches)
   // The booking gets this length, and these exceptions in place of its own.
-  | amend(Door, Worker, length: SmallDay, wishes: [SampleException; 4])
+  | amend(Door, Worker, length: SmallDay, wishes: [SampleException; 4], Switches?)
   | cancel(Door, Worker)
   | find(is_night: Bool, Sample)
 
 data Setup { is_quiet: Bool, cleaning: Int }
-data Booking { door: Door, worker: Worker, sample: Sample }
+data Booking { door: Door, worker: Worker, sample: Sample, switches: List<(Int, Door)> }
+
+// A booking's nights in one room.
+data Guest { worker: Worker, nights: List<Bool> }
 
 pub type Desk { rooms: Map<Door, Setup> = Map(), bookings: List<Booking> = [] }
 
 pub fn Desk.new() -> Desk { Desk {} }
+
+// ## Bookings
+
+fn in_order(switches: Switches) -> List<(Int, Door)> {
+  var ordered = List<(Int, Door)>()
+  for day in 0..model.calendar_days {
+    if switches.first_where(switch => switch.0 == day) is some((_, door)) {
+      ordered.push((day, door))
+    }
+  }
+
+  ordered
+}
+
+fn Booking.names(self, door: Door) -> Bool {
+  door == @door or @switches.any(switch => switch.1 == door)
+}
+
+fn Booking.door_on(self, day: Int) -> Door {
+  @switches.last_where(switch => switch.0 <= day).map(switch => switch.1) else @door
+}
+
+fn Booking.nights_in(self, door: Door) -> List<Bool> {
+  nights = @sample.nights()
+  List.filled_by(nights.size, day => nights[day] and @door_on(day) == door)
+}
 
 // ## Requests
 
@@ -48,8 +80,13 @@ fn stay(is_night: Bool, sample: Sample) -> Text {
   "shift={shift(is_night)} cycle={sample.on}/{sample.off} {dates} {exception_words(sample).join(" ")}"
 }
 
+fn changes_field(switches: [(Int, Door)]) -> Text {
+  if switches.is_empty() { return "changes=none" }
+  "changes={switches.map(((day, door)) => "{date(day)}:{door.name}").join(",")}"
+}
+
 // Names only what differs.
-fn changes(was: Sample, now: Sample) -> Text {
+fn differences(was: Sample, now: Sample) -> Text {
   (before, after) = (exception_words(was), exception_words(now))
   var words = after.filter(word => not before.has(word))
   for word in before {
@@ -60,20 +97,33 @@ fn changes(was: Sample, now: Sample) -> Text {
   words.join(" ")
 }
 
+fn Desk.amendment(
+  self,
+  door: Door,
+  worker: Worker,
+  length: SmallDay,
+  wishes: [SampleException; 4],
+) -> Text {
+  words = @booking(door, worker).map(at => {
+    was = @bookings[at].sample
+    differences(was, Sample { ..was, length, wishes })
+  })
+
+  "room={door.name} worker={worker.name} {words else ""}"
+}
+
 pub fn Desk.request(self, step: Step) -> Text {
   match step {
     :set_up(door, is_quiet, cleaning) =>
       "ROOM room={door.name} wing={wing(is_quiet)} cleaning={cleaning}"
     :remove(door) => "REMOVE room={door.name}"
-    :book(door, worker, is_night, sample) =>
-      "BOOK room={door.name} worker={worker.name} {stay(is_night, sample)}"
-    :amend(door, worker, length, wishes) => {
-      words = @booking(door, worker).map(at => {
-        was = @bookings[at].sample
-        changes(was, Sample { ..was, length, wishes })
-      })
-
-      "AMEND room={door.name} worker={worker.name} {words else ""}"
+    :book(door, worker, is_night, sample, switches) => {
+      changes = if switches.is_empty() { "" } else { changes_field(in_order(switches)) }
+      "BOOK room={door.name} worker={worker.name} {stay(is_night, sample)} {changes}"
+    }
+    :amend(door, worker, length, wishes, switches) => {
+      changes = switches.map(given => changes_field(in_order(given))) else ""
+      "AMEND {@amendment(door, worker, length, wishes)} {changes}"
     }
     :cancel(door, worker) => "CANCEL room={door.name} worker={worker.name}"
     :find(is_night, sample) => "FIND {stay(is_night, sample)}"
@@ -83,21 +133,20 @@ pub fn Desk.request(self, step: Step) -> Text {
 // ## Replies
 
 fn Desk.booking(self, door: Door, worker: Worker) -> Int? {
-  try @bookings.find_where(booking => booking.door == door and booking.worker == worker)
+  try @bookings.find_where(booking => booking.names(door) and booking.worker == worker)
 }
 
-fn Desk.guests(self, door: Door) -> List<Booking> {
-  @bookings.filter(booking => booking.door == door)
+fn Desk.guests(self, door: Door) -> List<Guest> {
+  @bookings
+    .filter(booking => booking.names(door))
+    .map(booking => Guest { worker: booking.worker, nights: booking.nights_in(door) })
 }
 
 // Returns the day, and whom it's with.
-fn first_clash(nights: [Bool], guests: [Booking], cleaning: Int) -> (Int, Text)? {
+fn first_clash(nights: [Bool], guests: [Guest], cleaning: Int) -> (Int, Text)? {
   guests
     .filter_map(
-      guest => (
-        try model.first_shared_day(nights, guest.sample.nights(), cleaning),
-        Text(guest.worker.name),
-      )
+      guest => (try model.first_shared_day(nights, guest.nights, cleaning), Text(guest.worker.name))
     )
     .min()
 }
@@ -108,8 +157,12 @@ pub fn Desk.take_step(edit self, step: Step) -> List<Text> {
   match step {
     :set_up(door, is_quiet, cleaning) => @set_up(door, Setup { is_quiet, cleaning })
     :remove(door) => [@remove(door)]
-    :book(door, worker, is_night, sample) => [@book(Booking { door, worker, sample }, is_night)]
-    :amend(door, worker, length, wishes) => [@amend(door, worker, length, wishes)]
+    :book(door, worker, is_night, sample, switches) => [
+      @book(Booking { door, worker, sample, switches: in_order(switches) }, is_night),
+    ]
+    :amend(door, worker, length, wishes, switches) => [
+      @amend(door, worker, length, wishes, switches),
+    ]
     :cancel(door, worker) => [@cancel(door, worker)]
     :find(is_night, sample) => [@find(is_night, sample.nights())]
   }
@@ -121,7 +174,7 @@ fn Desk.set_up(edit self, door: Door, setup: Setup) -> List<Text> {
     return ["ERR wrong_wing"]
   }
 
-  held = guests.map(guest => model.held_days(guest.sample.nights(), setup.cleaning))
+  held = guests.map(guest => model.held_days(guest.nights, setup.cleaning))
   for day in 0..model.calendar_days {
     var refusals = List<Text>()
     for i, guest in guests {
@@ -145,12 +198,22 @@ fn Desk.remove(edit self, door: Door) -> Text {
 }
 
 fn Desk.book(edit self, booking: Booking, is_night: Bool) -> Text {
-  room = @rooms.get(booking.door) else return "ERR no_such_room"
-  if @booking(booking.door, booking.worker) is not none { return "ERR already_booked" }
-  if room.is_quiet != is_night { return "ERR wrong_wing" }
-  if first_clash(booking.sample.nights(), @guests(booking.door), room.cleaning)
-      is some((day, name)) {
-    return "ERR clash date={date(day)} with={name}"
+  nights = booking.sample.nights()
+  for (day, _) in booking.switches {
+    if day > 0 and nights[day - 1] and nights[day] { return "ERR mid_stay date={date(day)}" }
+  }
+
+  doors = Door.all.filter(door => booking.names(door))
+  if doors.any(door => not @rooms.has(door)) { return "ERR no_such_room" }
+  if doors.any(door => @booking(door, booking.worker) is not none) { return "ERR already_booked" }
+  if doors.any(door => @rooms[door].is_quiet != is_night) { return "ERR wrong_wing" }
+  clashes = doors.filter_map(door => {
+    (day, name) = try first_clash(booking.nights_in(door), @guests(door), @rooms[door].cleaning)
+    (day, Text(door.name), name)
+  })
+
+  if clashes.min() is some((day, room, name)) {
+    return "ERR clash date={date(day)} with={name}{if booking.switches.is_empty() { "" } else { " room={room}" }}"
   }
 
   @bookings.push(booking)
@@ -163,17 +226,19 @@ fn Desk.amend(
   worker: Worker,
   length: SmallDay,
   wishes: [SampleException; 4],
+  switches: Switches?,
 ) -> Text {
   room = @rooms.get(door) else return "ERR no_such_room"
-  at = @booking(door, worker) else return "ERR not_booked"
-  sample = Sample { ..@bookings[at].sample, length, wishes }
-  others = @guests(door).filter(guest => guest.worker != worker)
-  if first_clash(sample.nights(), others, room.cleaning) is some((day, name)) {
-    return "ERR clash date={date(day)} with={name}"
+  was = @bookings.remove(@booking(door, worker) else return "ERR not_booked")
+  now = Booking {
+    ..was,
+    sample: Sample { ..was.sample, length, wishes },
+    switches: switches.map(given => in_order(given)) else was.switches,
   }
 
-  @bookings[at].sample = sample
-  "OK"
+  reply = @book(now, room.is_quiet)
+  if reply != "OK" { @bookings.push(was) }
+  reply
 }
 
 fn Desk.cancel(edit self, door: Door, worker: Worker) -> Text {
@@ -225,10 +290,13 @@ pub fn Desk.lookups(self) -> List<(Text, Text)> {
     lookups.push(
       (request, "OK wing={wing(room.is_quiet)} cleaning={room.cleaning} workers={workers}")
     )
-    for guest in guests {
-      lookups.push(
-        ("{request} worker={guest.worker.name}", "OK {stay(room.is_quiet, guest.sample)}")
-      )
+    for booking in @bookings.filter(each => each.names(door)) {
+      var reply = "OK {stay(room.is_quiet, booking.sample)}"
+      if not booking.switches.is_empty() {
+        reply.add(" room={booking.door.name} {changes_field(booking.switches)}")
+      }
+
+      lookups.push(("{request} worker={booking.worker.name}", reply))
     }
   }
 

@@ -212,6 +212,66 @@ test "a booking can be sent again after the network has doubled its ERR down" {
   })
 }
 
+// Ann moves from A1 and A2 to A1, A3 and A4.
+const rehouse_ann = "r9 AMEND room=A2 worker=ann changes=2027-03-15:A3,2027-03-29:A4"
+
+fn with_ann_in_two_rooms(scenario: fn()) {
+  with_room(() => {
+    for i in 2..=4 {
+      expect ask("desk", "s{i} ROOM room=A{i} wing=ordinary cleaning=1") == "s{i} OK"
+    }
+
+    expect ask("desk", "r1 {book_ann} changes=2027-03-15:A2") == "r1 OK"
+    scenario()
+  })
+}
+
+// What each of the four rooms says of Ann's changes.
+fn changes_in_each_room() -> List<Text> {
+  List.filled_by(4, i => {
+    reply = ask("gate", "q SHOW room=A{i + 1} worker=ann")
+    Text(reply.cut_text(" room=A1 changes=").1 else reply.trim_prefix("q ERR "))
+  })
+}
+
+test "whatever fails, a command takes effect in all of a booking's rooms or in none" {
+  (was, now, out) = ("2027-03-15:A2", "2027-03-15:A3,2027-03-29:A4", "not_booked")
+  is_cancel = each(false, true)
+  request = if is_cancel { "r9 CANCEL room=A2 worker=ann" } else { rehouse_ann }
+  before: List<Text> = [was, was, out, out]
+  after: List<Text> = if is_cancel { [out, out, out, out] } else { [now, out, now, now] }
+  with_ann_in_two_rooms(() => {
+    reply = simulate(() => ask("desk", request))
+    power_loss()
+    start([])
+    shown = changes_in_each_room()
+    expect shown == after or (shown == before and reply != "r9 OK")
+
+    expect send("new-socket", "{token_of("desk")} {request}") == "r9 OK"
+    expect changes_in_each_room() == after
+  })
+}
+
+test "when two bookings want one room at once, the loser is left in none of its rooms" {
+  with_ann_in_two_rooms(() => {
+    book_bob = "r9 {book_ann.replace("A1 worker=ann", "A4 worker=bob")} changes=2027-03-15:A3"
+    replies = simulate(only: [], () => {
+      tasks.all(() => ask("desk", rehouse_ann), () => ask("gate", book_bob))
+    })
+
+    workers = ["A2", "A3", "A4"].map(
+      room => Text(ask("gate", "q SHOW room={room}").cut_last('=').1 else "?")
+    )
+    if replies.0 == "r9 OK" {
+      expect replies.1 == "r9 ERR clash date=2027-03-15 with=ann room=A3"
+        and workers == ["", "ann", "ann"]
+    } else {
+      expect replies == ("r9 ERR clash date=2027-03-15 with=bob room=A3", "r9 OK")
+      expect workers == ["ann", "bob", "bob"]
+    }
+  })
+}
+
 type Event = step(Step) | late_copy(which: u8) | power_failure
 type Events = List<Event> where it.size <= 24
 
@@ -223,9 +283,13 @@ test "the server agrees with a plain model, through late copies and power failur
   events: Events,
 ) {
   // Later steps would seldom meet a booking if the camp began empty.
-  var opening: List<Event> = [:step(:set_up(:a, false, 1)), :step(:set_up(:b, false, 0))]
+  var opening: List<Event> = [
+    :step(:set_up(:a, false, 1)),
+    :step(:set_up(:b, false, 0)),
+    :step(:set_up(:c, false, 2)),
+  ]
   for i, sample in first_stays {
-    opening.push(:step(:book(desk.Door.all[i % 2], desk.Worker.all[i / 2], false, sample)))
+    opening.push(:step(:book(desk.Door.all[i % 2], desk.Worker.all[i / 2], false, sample, [])))
   }
 
   with_server(() => {

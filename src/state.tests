@@ -1,5 +1,7 @@
 // Bookings that use several rooms.
 import ./camp { camp_after, expect_replies, late_trip, send }
+import ./desk { Desk, Door, Step, Switches, Worker }
+import ./model { Sample, SmallCleaning }
 
 const ann = "shift=day cycle=7/7 start=2027-03-01 end=2027-04-04"
 const dee = "worker=dee shift=day cycle=2/5 start=2027-05-03 end=2027-05-25"
@@ -140,4 +142,27 @@ test "a booking counts once toward each room's quota" {
     ),
     ("BOOK room=D1 worker=gus {ann.replace("2027", "2028")}", "ERR full room"),
   ])
+}
+
+// With no server, this tries many more steps than main.tests can.
+test "bookings with changes agree with the plain model" (
+  cleanings: [SmallCleaning; 3],
+  bookings: [(Door, Worker, Sample, Switches); 8],
+  later: List<Step>,
+) {
+  var steps = List.filled_by(3, i => Step.set_up(Door.all[i], false, cleanings[i]))
+  for (door, worker, sample, switches) in bookings {
+    steps.push(:book(door, worker, false, sample, switches))
+  }
+
+  var state = State.new(), expected = Desk.new()
+  for step in steps + later {
+    reply = send(edit state, expected.request(step))
+    expect expected.take_step(step).has(reply)
+  }
+
+  for (request, reply) in expected.lookups() {
+    expect Set.of(send(edit state, request).words().map(word => Text(word)))
+      == Set.of(reply.words().map(word => Text(word)))
+  }
 }
