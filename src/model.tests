@@ -88,6 +88,17 @@ pub fn Sample.nights(self) -> List<Bool> {
   nights
 }
 
+// The first and last night of each unbroken run.
+pub fn stays(nights: [Bool]) -> List<(Int, Int)> {
+  var runs = List<(Int, Int)>()
+  for day, is_slept in nights {
+    if not is_slept { continue }
+    if day > 0 and nights[day - 1] { runs[runs.size - 1].1 = day } else { runs.push((day, day)) }
+  }
+
+  runs
+}
+
 // For each day, whether the room is slept in or being cleaned.
 pub fn held_days(nights: [Bool], cleaning: Int) -> List<Bool> {
   var held = List<Bool>(), cleaning_left = 0

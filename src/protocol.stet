@@ -12,9 +12,18 @@ pub type Request = query(Query) | command(Command)
 
 pub type Query =
   | find(shift: Shift, roster: Roster, after: Name?)
+  | plan(worker: Name, shift: Shift, roster: Roster)
   | list_rooms(after: Name?)
   | show_room(room: Name)
   | show_booking(room: Name, worker: Name)
+
+// A search reads every room, so it can be slow.
+pub fn Query.is_search(self) -> Bool {
+  match self {
+    :find(_, _, _) | :plan(_, _, _) => true
+    :list_rooms(_) | :show_room(_) | :show_booking(_, _) => false
+  }
+}
 
 // A command changes the camp.
 pub type Command =
@@ -37,6 +46,8 @@ fn read_request(verb: Str, edit fields: Fields) -> Request {
   match verb {
     "FIND" =>
       :query(:find(read_shift(edit fields), read_roster(edit fields), read_after(edit fields)))
+    "PLAN" =>
+      :query(:plan(fields.name("worker"), read_shift(edit fields), read_roster(edit fields)))
     "ROOMS" => :query(:list_rooms(read_after(edit fields)))
     "SHOW" => {
       room = fields.name("room")

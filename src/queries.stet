@@ -3,6 +3,7 @@ import ./booking { Booking }
 import ./dates { Day }
 import ./names { Name }
 import ./nights { Nights }
+import ./plan { Plan }
 import ./protocol { Query }
 import ./room { Room }
 import ./roster { Contract, Roster }
@@ -60,6 +61,7 @@ pub fn run(state: State, query: Query) -> Text {
   match query {
     :find(shift, roster, after) =>
       found_reply(search.find(state.rooms, shift, roster), roster, after)
+    :plan(worker, shift, roster) => plan_reply(plan.plan(state, worker, shift, roster))
     :list_rooms(after) => "OK {page_of(state.rooms.all().keys(), after)}"
     :show_room(name) => "OK {room_fields(state.room(name))}"
     :show_booking(name, worker) => {
@@ -94,6 +96,14 @@ fn roster_fields(roster: Roster) -> Text {
 fn itinerary_fields(booking: Booking) -> Text {
   changes = booking.changes.map(change => "{dates.text(change.from)}:{change.room}")
   "room={booking.first_room} changes={if changes.is_empty() { "none" } else { changes.join(",") }}"
+}
+
+fn plan_reply(planned: Plan) -> Text {
+  match planned {
+    :found(booking) => "PLAN {itinerary_fields(booking)}"
+    :no_room => "NONE"
+    :no_fit(stay) => "NOFIT nights={stay.text()}"
+  }
 }
 
 fn found_reply(found: Found, roster: Roster, after: Name?) -> Text {

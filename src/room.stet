@@ -179,6 +179,32 @@ pub fn Room.first_clash(self, nights: Nights) -> Clash? {
   earliest
 }
 
+// Whether it could take a booking of this worker's, whatever its nights.
+pub fn Room.could_hold(self, worker: Name, shift: Shift) -> Bool {
+  @wing.suits(shift)
+    and @occupants.size < max_occupants
+    and not @occupants.any(other => other.worker == worker)
+}
+
+// For each stay, whether the room is free for it, with time to clean before and after. The stays
+// are in order, so an occupant's next night is only looked up once they've passed the last one.
+pub fn Room.fits_each(self, stays: [Span]) -> List<Bool> {
+  var fits = List.filled(stays.size, true)
+  for occupant in @occupants {
+    nights = occupant.nights()
+    var night = nights.first_night() else continue
+    for at, stay in stays {
+      if night + @cleaning < stay.first {
+        night = nights.next_night(stay.first - @cleaning) else break
+      }
+
+      if night <= stay.last + @cleaning { fits[at] = false }
+    }
+  }
+
+  fits
+}
+
 pub fn Room.book(edit self, take occupant: Occupant) {
   claim succeeds == (old self).can_book(occupant)
   claim @occupants == if succeeds { old @occupants + [occupant] } else { old @occupants }

@@ -269,6 +269,33 @@ pub fn Roster.sleeps_on(self, day: Int) -> Bool {
   @next_night(day) is some(night) and night == day
 }
 
+// Returns each unbroken run of nights, in order.
+pub fn Roster.stays(self) -> List<Span> {
+  var stays = List<Span>(), from = Int.min_value()
+  while @next_night(from) is some(first) {
+    last = @last_night_of_stay(first)
+    stays.push(Span { first, last })
+    from = last + 2
+  }
+
+  stays
+}
+
+// Nights that were added are passed over all at once, since there can be millions of them.
+fn Roster.last_night_of_stay(self, night: Day) -> Day {
+  var last = night
+  while @next_night(last + 1) is some(next) and next == last + 1 {
+    last = next
+    for exception in @exceptions {
+      if exception.added_nights() is some(nights) and nights.first <= last < nights.last {
+        last = nights.last
+      }
+    }
+  }
+
+  last
+}
+
 fn Roster.next_added_night(self, from: Int) -> Day? {
   claim if result is some(found) { from <= found and @adds(found) }
   claim every other: Day {

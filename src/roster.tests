@@ -49,3 +49,8 @@ test "the next night is the model's" (sample: Sample) {
     expect roster.next_night(day) == nights[day..].find(true).map(offset => day + offset)
   }
 }
+
+test "the stays are the model's" (sample: Sample) {
+  expect sample.roster().stays().map(stay => (Int(stay.first), Int(stay.last)))
+    == model.stays(sample.nights())
+}

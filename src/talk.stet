@@ -101,15 +101,15 @@ fn answer(key: RequestKey, body: [u8]) -> Text {
 fn run_query(query: Query) -> Text {
   // A search that didn't finish is never passed off as an answer, and a lookup always finishes.
   claim if succeeds {
-    (query is :find(_, _, _) and result == "ERR busy")
+    (query is :find(_, _, _) | :plan(_, _, _) and result == "ERR busy")
       or any queries.run(_, asked) returned reply { asked == query and reply == result }
   }
 
-  // A search is never refused, and is only answered from one of the slots for searches.
-  claim if query is :find(_, _, _) {
-    succeeds
-      and (result == "ERR busy"
-        or any slots.try_run<Text>(_, _, _) returned some(reply) { reply == result })
+  // FIND is never refused, and a search is only answered from one of the slots for searches.
+  claim if query is :find(_, _, _) { succeeds }
+  claim if succeeds and query is :find(_, _, _) | :plan(_, _, _) {
+    result == "ERR busy"
+      or any slots.try_run<Text>(_, _, _) returned some(reply) { reply == result }
   }
 
   // The camp that's read is the saved one.
@@ -118,7 +118,7 @@ fn run_query(query: Query) -> Text {
   }
 
   state = database.state()
-  if query is not :find(_, _, _) { return queries.run(state, query) }
+  if not query.is_search() { return queries.run(state, query) }
 
   reply = slots.try_run(search_slots, "", () => {
     tasks.limit_waits(search_time_limit, () => cores.compute(() => queries.run(state, query)))

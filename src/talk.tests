@@ -4,16 +4,24 @@ import server/saved_state
 with Fs, Disk, FileInfo, FileControl = FakeDisk.new(), Env = FakeEnv.new()
 with saved_state.Store = database.open_in("data")
 
+const stay = "shift=day cycle=8/6 start=2027-03-01 end=2027-12-31"
+
+// Each kind of search, with its reply once A1 is there.
+const searches: List<(Text, Text)> = [
+  ("FIND {stay}", "FREE count=1 rooms=A1"),
+  ("PLAN worker=bob {stay}", "PLAN room=A1 changes=none"),
+]
+
 // Work takes no simulated time, so a deadline that has already passed stands in for a slow search.
 test "a search that runs out of time says so, and not that there's no room" {
-  search = "FIND shift=day cycle=8/6 start=2027-03-01 end=2027-12-31"
+  (search, found) = each(searches)
   expect answer(("desk", "r1"), "ROOM room=A1 wing=ordinary cleaning=1") == "OK"
   expect tasks.limit_waits(0s, () => answer(("desk", "r2"), search)) == "ERR busy"
-  expect answer(("desk", "r2"), search) == "FREE count=1 rooms=A1"
+  expect answer(("desk", "r2"), search) == found
 }
 
 test "with 256 searches under way, only another search is turned away" {
-  search = "FIND shift=day cycle=8/6 start=2027-03-01 end=2027-12-31"
+  (search, found) = each(searches)
   under_way = each(255, 256)
   _ = tasks.all(
     () => tasks.map_index(under_way, _ => slots.try_run(search_slots, "", () => tasks.sleep(1m))),
@@ -21,12 +29,11 @@ test "with 256 searches under way, only another search is turned away" {
       _ = tasks.sleep(1s)
       expect answer(("desk", "r1"), "ROOM room=A1 wing=ordinary cleaning=1") == "OK"
       expect answer(("desk", "r2"), "ROOMS") == "OK count=1 rooms=A1"
-      expect answer(("desk", "r3"), search)
-        == if under_way < 256 { "FREE count=1 rooms=A1" } else { "ERR busy" }
+      expect answer(("desk", "r3"), search) == if under_way < 256 { found } else { "ERR busy" }
     },
   )
 
-  expect answer(("desk", "r3"), search) == "FREE count=1 rooms=A1"
+  expect answer(("desk", "r3"), search) == found
 }
 
 test "any names that a room can have are listed back" (rooms: List<Name>) {

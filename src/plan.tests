@@ -1,0 +1,69 @@
+import ./camp { camp_after, expect_replies, send }
+
+const may = "shift=day cycle=2/5 start=2027-05-03 end=2027-05-25"
+
+test "a new worker gets the room that fits the most stays in a row, or is told why there's none" {
+  var state = camp_after(camp.three_visitors)
+  expect_replies(edit state, [
+    ("PLAN worker=dee {may}", "PLAN room=B2 changes=2027-05-17:B1"),
+    ("PLAN worker=x {may}", "PLAN room=B2 changes=2027-05-17:B3"),
+    (
+      "PLAN worker=dee shift=day cycle=2/5 start=2027-05-10 end=2027-05-25",
+      "PLAN room=B3 changes=none",
+    ),
+    (
+      "PLAN worker=dee shift=day cycle=1/0 start=2027-05-03 end=2027-05-18",
+      "NOFIT nights=2027-05-03..2027-05-18",
+    ),
+    ("PLAN worker=dee {may.replace("day", "night")}", "NONE"),
+  ])
+}
+
+test "a roster with no nights gets the first room that could hold it" {
+  var state = camp_after(camp.three_visitors)
+  away = "{may} leave=2027-01-01..2027-12-31"
+  expect_replies(edit state, [
+    ("PLAN worker=dee {away}", "PLAN room=B1 changes=none"),
+    ("PLAN worker=x {away}", "PLAN room=B2 changes=none"),
+    ("PLAN worker=x {away.replace("day", "night")}", "NONE"),
+  ])
+}
+
+test "a stay may run from the first date of the calendar to the last" {
+  var state = camp_after(camp.three_visitors)
+  expect send(edit state, "PLAN worker=dee {may} extra=0000-01-01..9999-12-31")
+    == "NOFIT nights=0000-01-01..9999-12-31"
+}
+
+test "a plan may have 100 changes, and a stay that fits nowhere is told ahead of more" {
+  var state = camp_after([
+    "ROOM room=C1 wing=ordinary cleaning=0",
+    "ROOM room=C2 wing=ordinary cleaning=0",
+    "BOOK room=C1 worker=p shift=day cycle=1/3 start=2027-01-01 end=2027-12-31",
+    "BOOK room=C2 worker=q shift=day cycle=1/3 start=2027-01-03 end=2027-12-31",
+  ])
+  eve = "worker=eve shift=day cycle=1/1 start=2027-01-01"
+  first = dates.parse("2027-01-03") else panic("it's a date")
+  changes = List.filled_by(100, i => "{dates.text(first + 2 * i)}:C{1 + i % 2}").join(",")
+  expect changes.starts_with("2027-01-03:C1,") and changes.ends_with(",2027-07-20:C2")
+  expect_replies(edit state, [
+    ("PLAN {eve} end=2027-07-22", "ERR full changes"),
+    (
+      "PLAN {eve} end=2027-07-22 extra=2027-12-01..2027-12-04",
+      "NOFIT nights=2027-12-01..2027-12-04",
+    ),
+    ("PLAN {eve} end=2027-07-20", "PLAN room=C2 changes={changes}"),
+    ("BOOK {eve} end=2027-07-20 room=C2 changes={changes}", "OK"),
+  ])
+}
+
+test "a full room is left out of a plan, though FIND offers it" {
+  var state = camp.camp_with_full_room()
+  fay = "shift=day cycle=7/7 start=2027-03-01 end=2027-04-04"
+  expect_replies(edit state, [
+    ("FIND {fay}", "FREE count=2 rooms=D1,D2"),
+    ("PLAN worker=fay {fay}", "PLAN room=D2 changes=none"),
+    ("REMOVE room=D2", "OK"),
+    ("PLAN worker=fay {fay}", "NONE"),
+  ])
+}
