@@ -99,6 +99,10 @@ pub fn Booking.rooms(self) -> List<Name> {
   rooms
 }
 
+pub fn Booking.room_on(self, day: Day) -> Name {
+  @changes.last_where(change => change.from <= day)?.room else @first_room
+}
+
 // What that room holds of the booking.
 pub fn Booking.occupant_of(self, room: Name) -> Occupant {
   share: Share? = if @changes.is_empty() {

@@ -6,6 +6,7 @@ import server/scenarios {
   checkpoint, count_writes_containing, power_loss, start, start_command, send_sigterm,
   set_disk_fault, udp_connect_to, wait, write_bytes,
 }
+import ./camp
 import ./desk { Desk, Step }
 import ./model { Sample }
 
@@ -209,6 +210,25 @@ test "a booking can be sent again after the network has doubled its ERR down" {
     )
     expect reply == "r1 ERR down"
     expect_booking_settles(reply)
+  })
+}
+
+test "a late trip is rehoused, and stays so after a restart" {
+  with_server(() => {
+    for i, request in camp.ann_and_bob { expect ask("desk", "s{i} {request}") == "s{i} OK" }
+
+    late = "room=A1 worker=ann {camp.late_trip}"
+    changes = "changes=2027-03-17:A2,2027-03-29:A1"
+    expect ask("desk", "r1 AMEND {late}") == "r1 ERR clash date=2027-03-23 with=bob"
+    expect ask("desk", "r2 REPLAN {late}") == "r2 PLAN room=A1 {changes}"
+    expect ask("desk", "r3 REPLAN {late} end=2027-02-01") == "r3 ERR bad end"
+    expect ask("desk", "r4 AMEND {late} {changes}") == "r4 OK"
+
+    power_loss()
+    start([])
+    ann = "shift=day cycle=7/7 start=2027-03-01 end=2027-04-04"
+    expect ask("desk", "r5 SHOW room=A2 worker=ann")
+      == "r5 OK {ann} {camp.late_trip} room=A1 {changes}"
   })
 }
 

@@ -1,4 +1,4 @@
-import ./camp { camp_after, expect_replies, send }
+import ./camp { camp_after, expect_replies, late_trip, send }
 
 const may = "shift=day cycle=2/5 start=2027-05-03 end=2027-05-25"
 
@@ -65,5 +65,59 @@ test "a full room is left out of a plan, though FIND offers it" {
     ("PLAN worker=fay {fay}", "PLAN room=D2 changes=none"),
     ("REMOVE room=D2", "OK"),
     ("PLAN worker=fay {fay}", "NONE"),
+  ])
+}
+
+test "only the stay that no longer fits is rehoused, and nothing is reserved" {
+  var state = camp_after(camp.ann_and_bob)
+  rehoused = "changes=2027-03-17:A2,2027-03-29:A1"
+  expect_replies(edit state, [
+    ("REPLAN room=A1 worker=ann", "PLAN room=A1 changes=none"),
+    ("REPLAN room=A1 worker=ann {late_trip}", "PLAN room=A1 {rehoused}"),
+    ("SHOW room=A1", "OK wing=ordinary cleaning=1 workers=ann,bob"),
+    ("SHOW room=A2", "OK wing=ordinary cleaning=1 workers="),
+    ("AMEND room=A1 worker=ann {late_trip} {rehoused}", "OK"),
+    (
+      "REPLAN room=A2 worker=ann extra=2027-03-16..2027-03-16",
+      "PLAN room=A1 changes=2027-03-16:A2,2027-03-29:A1",
+    ),
+    (
+      "REPLAN room=A2 worker=ann extra=2027-03-08..2027-03-08",
+      "PLAN room=A1 changes=2027-03-01:A2,2027-03-29:A1",
+    ),
+    (
+      "REPLAN room=A2 worker=ann undo-{late_trip} leave=2027-01-01..2027-12-31",
+      "PLAN room=A1 changes=none",
+    ),
+  ])
+}
+
+test "REPLAN refuses a bad amendment as AMEND does, and takes no changes" {
+  var state = camp_after(camp.ann_and_bob)
+  verb = each("AMEND", "REPLAN")
+  for (fields, reply) in [
+    ("room=A1", "ERR missing worker"),
+    ("room=Z9 worker=ann", "ERR no_such_room"),
+    ("room=A2 worker=ann", "ERR not_booked"),
+    ("room=A1 worker=ann end=2027-02-28", "ERR bad end"),
+    ("room=A1 worker=ann undo-{late_trip}", "ERR no_such_exception"),
+    ("room=A1 worker=ann {late_trip} end=2027-03-14", "ERR not_a_trip date=2027-03-15"),
+    ("room=A1 worker=ann {late_trip} leave=2027-03-20..2027-03-20", "ERR contradiction"),
+  ] {
+    expect send(edit state, "{verb} {fields}") == reply
+  }
+
+  expect send(edit state, "REPLAN room=A1 worker=ann changes=none") == "ERR unknown_field"
+}
+
+test "a full room can still be used by a booking that it holds" {
+  var state = camp.camp_with_full_room()
+  expect_replies(edit state, [
+    ("REPLAN room=D1 worker=w0 extra=2027-01-01..2027-01-01", "PLAN room=D1 changes=none"),
+    ("REPLAN room=D1 worker=w0 extra=2026-01-15..2026-01-15", "PLAN room=D1 changes=2026-01-15:D2"),
+    ("AMEND room=D1 worker=w0 changes=2026-12-01:D2", "OK"),
+    ("BOOK room=D2 worker=fay {may}", "OK"),
+    ("REPLAN room=D2 worker=w0 extra=2027-05-03..2027-05-03", "PLAN room=D1 changes=none"),
+    ("REPLAN room=D2 worker=fay extra=2026-01-10..2026-01-10", "PLAN room=D2 changes=none"),
   ])
 }

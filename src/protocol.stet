@@ -13,6 +13,7 @@ pub type Request = query(Query) | command(Command)
 pub type Query =
   | find(shift: Shift, roster: Roster, after: Name?)
   | plan(worker: Name, shift: Shift, roster: Roster)
+  | replan(room: Name, worker: Name, amendment: Amendment)
   | list_rooms(after: Name?)
   | show_room(room: Name)
   | show_booking(room: Name, worker: Name)
@@ -20,7 +21,7 @@ pub type Query =
 // A search reads every room, so it can be slow.
 pub fn Query.is_search(self) -> Bool {
   match self {
-    :find(_, _, _) | :plan(_, _, _) => true
+    :find(_, _, _) | :plan(_, _, _) | :replan(_, _, _) => true
     :list_rooms(_) | :show_room(_) | :show_booking(_, _) => false
   }
 }
@@ -48,6 +49,8 @@ fn read_request(verb: Str, edit fields: Fields) -> Request {
       :query(:find(read_shift(edit fields), read_roster(edit fields), read_after(edit fields)))
     "PLAN" =>
       :query(:plan(fields.name("worker"), read_shift(edit fields), read_roster(edit fields)))
+    "REPLAN" =>
+      :query(:replan(fields.name("room"), fields.name("worker"), read_amendment(edit fields)))
     "ROOMS" => :query(:list_rooms(read_after(edit fields)))
     "SHOW" => {
       room = fields.name("room")

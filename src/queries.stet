@@ -62,6 +62,8 @@ pub fn run(state: State, query: Query) -> Text {
     :find(shift, roster, after) =>
       found_reply(search.find(state.rooms, shift, roster), roster, after)
     :plan(worker, shift, roster) => plan_reply(plan.plan(state, worker, shift, roster))
+    :replan(name, worker, amendment) =>
+      plan_reply(plan.replan(state, state.booking(name, worker), amendment))
     :list_rooms(after) => "OK {page_of(state.rooms.all().keys(), after)}"
     :show_room(name) => "OK {room_fields(state.room(name))}"
     :show_booking(name, worker) => {

@@ -6,16 +6,22 @@ with saved_state.Store = database.open_in("data")
 
 const stay = "shift=day cycle=8/6 start=2027-03-01 end=2027-12-31"
 
-// Each kind of search, with its reply once A1 is there.
+// Each kind of search, with its reply once Ann has A1 for the year before.
 const searches: List<(Text, Text)> = [
   ("FIND {stay}", "FREE count=1 rooms=A1"),
   ("PLAN worker=bob {stay}", "PLAN room=A1 changes=none"),
+  ("REPLAN room=A1 worker=ann", "PLAN room=A1 changes=none"),
 ]
+
+fn set_up_camp() {
+  expect answer(("desk", "s1"), "ROOM room=A1 wing=ordinary cleaning=1") == "OK"
+  expect answer(("desk", "s2"), "BOOK room=A1 worker=ann {stay.replace("2027", "2026")}") == "OK"
+}
 
 // Work takes no simulated time, so a deadline that has already passed stands in for a slow search.
 test "a search that runs out of time says so, and not that there's no room" {
   (search, found) = each(searches)
-  expect answer(("desk", "r1"), "ROOM room=A1 wing=ordinary cleaning=1") == "OK"
+  set_up_camp()
   expect tasks.limit_waits(0s, () => answer(("desk", "r2"), search)) == "ERR busy"
   expect answer(("desk", "r2"), search) == found
 }
@@ -27,7 +33,7 @@ test "with 256 searches under way, only another search is turned away" {
     () => tasks.map_index(under_way, _ => slots.try_run(search_slots, "", () => tasks.sleep(1m))),
     () => {
       _ = tasks.sleep(1s)
-      expect answer(("desk", "r1"), "ROOM room=A1 wing=ordinary cleaning=1") == "OK"
+      set_up_camp()
       expect answer(("desk", "r2"), "ROOMS") == "OK count=1 rooms=A1"
       expect answer(("desk", "r3"), search) == if under_way < 256 { found } else { "ERR busy" }
     },
