@@ -18,6 +18,10 @@ pub type Step =
   | amend(Door, Worker, length: SmallDay, wishes: [SampleException; 4], Switches?)
   | cancel(Door, Worker)
   | find(is_night: Bool, Sample)
+  | plan(Worker, is_night: Bool, Sample)
+  | replan(Door, Worker, length: SmallDay, wishes: [SampleException; 4])
+
+pub fn Step.is_search(self) -> Bool { self is :find(_, _) | :plan(_, _, _) | :replan(_, _, _, _) }
 
 data Setup { is_quiet: Bool, cleaning: Int }
 data Booking { door: Door, worker: Worker, sample: Sample, switches: List<(Int, Door)> }
@@ -127,6 +131,8 @@ pub fn Desk.request(self, step: Step) -> Text {
     }
     :cancel(door, worker) => "CANCEL room={door.name} worker={worker.name}"
     :find(is_night, sample) => "FIND {stay(is_night, sample)}"
+    :plan(worker, is_night, sample) => "PLAN worker={worker.name} {stay(is_night, sample)}"
+    :replan(door, worker, length, wishes) => "REPLAN {@amendment(door, worker, length, wishes)}"
   }
 }
 
@@ -165,6 +171,8 @@ pub fn Desk.take_step(edit self, step: Step) -> List<Text> {
     ]
     :cancel(door, worker) => [@cancel(door, worker)]
     :find(is_night, sample) => [@find(is_night, sample.nights())]
+    :plan(worker, is_night, sample) => [@plan(worker, is_night, sample.nights(), none)]
+    :replan(door, worker, length, wishes) => [@replan(door, worker, length, wishes)]
   }
 }
 
@@ -273,6 +281,102 @@ fn Desk.find(self, is_night: Bool, nights: [Bool]) -> Text {
 
   if not free.is_empty() { return "FREE count={free.size} rooms={free.join(",")}" }
   partial.min().map(fit => fit.1) else "NONE"
+}
+
+fn Desk.fits(self, door: Door, run: (Int, Int)) -> Bool {
+  nights = List.filled_by(model.calendar_days, day => run.0 <= day <= run.1)
+  first_clash(nights, @guests(door), @rooms[door].cleaning) is none
+}
+
+fn Desk.plan(self, worker: Worker, is_night: Bool, nights: [Bool], was: Booking?) -> Text {
+  doors = Door.all.filter(
+    door => @rooms.get(door)?.is_quiet == is_night and @booking(door, worker) is none
+  )
+  if doors.is_empty() { return "NONE" }
+  stays = model.stays(nights)
+  if stays.first_where(run => not doors.any(door => @fits(door, run))) is some((first, last)) {
+    return "NOFIT nights={date(first)}..{date(last)}"
+  }
+
+  var given: List<Door?> = List.filled(stays.size, none)
+  for i, run in stays {
+    if was is some(booking) and @fits(booking.door_on(run.0), run) {
+      given[i] = booking.door_on(run.0)
+    }
+  }
+
+  while given.find_where(door => door is none) is some(earliest) {
+    var best = doors[0], most = 0
+    for door in doors {
+      var count = 0
+      while earliest + count < stays.size
+          and given[earliest + count] is none
+          and @fits(door, stays[earliest + count]) {
+        count += 1
+      }
+
+      if count > most { (best, most) = (door, count) }
+    }
+
+    for i in earliest..earliest + most { given[i] = best }
+  }
+
+  rooms = given.filter_map(door => door)
+  first_door = was?.door else rooms.first() else doors[0]
+  var switches = List<(Int, Door)>(), current = first_door
+  for i, door in rooms {
+    if door != current { switches.push((stays[i].0, door)) }
+    current = door
+  }
+
+  "PLAN room={first_door.name} {changes_field(switches)}"
+}
+
+fn Desk.replan(
+  self,
+  door: Door,
+  worker: Worker,
+  length: SmallDay,
+  wishes: [SampleException; 4],
+) -> Text {
+  room = @rooms.get(door) else return "ERR no_such_room"
+  var rest = copy self
+  was = rest.bookings.remove(@booking(door, worker) else return "ERR not_booked")
+  rest.plan(worker, room.is_quiet, Sample { ..was.sample, length, wishes }.nights(), was)
+}
+
+// Books a day worker with a plan's `room=FIRST changes=LIST`, and returns the first room.
+pub fn Desk.book_plan(edit self, worker: Worker, sample: Sample, fields: Str) -> Door {
+  door = Door.all.first_where(each => fields.starts_with("room={each.name} "))
+    else panic("it has a room")
+  var switches = List<(Int, Door)>()
+  for day in 0..model.calendar_days {
+    for other in Door.all {
+      if fields.contains("{date(day)}:{other.name}") { switches.push((day, other)) }
+    }
+  }
+
+  expect @book(Booking { door, worker, sample, switches }, false) == "OK"
+  door
+}
+
+// Tries each room for each stay, and returns the fewest changes of any way to book a worker who has
+// no other booking. Every room has to be in the right wing.
+pub fn Desk.fewest_changes(self, sample: Sample) -> Int? {
+  // For each room, the fewest changes that leave the worker in it.
+  var fewest = Door.all.map(door => (door, 0))
+  for run in model.stays(sample.nights()) {
+    fewest = Door.all
+      .filter(door => @fits(door, run))
+      .filter_map(
+        door => (
+          door,
+          try fewest.map(((last, count)) => if last == door { count } else { count + 1 }).min(),
+        )
+      )
+  }
+
+  fewest.map(way => way.1).min()
 }
 
 // Returns a SHOW for each door and each booking, with its reply.

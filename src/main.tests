@@ -320,7 +320,7 @@ test "the server agrees with a plain model, through late copies and power failur
           request = "r{i} {expected.request(step)}"
           reply = ask("desk", request)
           expect expected.take_step(step).map(right => "r{i} {right}").has(reply)
-          if step is not :find(_, _) { commands.push((request, reply)) }
+          if not step.is_search() { commands.push((request, reply)) }
         }
         :late_copy(which) => {
           (request, reply) = commands[Int(which) % commands.size]

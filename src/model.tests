@@ -13,7 +13,7 @@ type SmallOff = Int where 0 <= it <= 12
 type SmallLength = Int where 0 <= it <= 6
 
 // A move picks one of the contract's trips by its number, counting round again past the last.
-type Kind = leave | extra | move(trip_number: SmallLength) | nothing
+pub type Kind = leave | extra | move(trip_number: SmallLength) | nothing
 
 pub data SampleException { kind: Kind, first: SmallDay, length: SmallLength }
 

@@ -1,4 +1,6 @@
 import ./camp { camp_after, expect_replies, late_trip, send }
+import ./desk { Desk, Door, Step, Worker }
+import ./model { Sample, SampleException, SmallDay }
 
 const may = "shift=day cycle=2/5 start=2027-05-03 end=2027-05-25"
 
@@ -120,4 +122,56 @@ test "a full room can still be used by a booking that it holds" {
     ("REPLAN room=D2 worker=w0 extra=2027-05-03..2027-05-03", "PLAN room=D1 changes=none"),
     ("REPLAN room=D2 worker=fay extra=2026-01-10..2026-01-10", "PLAN room=D2 changes=none"),
   ])
+}
+
+fn agreed_reply(edit state: State, edit expected: Desk, step: Step) -> Text {
+  reply = send(edit state, expected.request(step))
+  expect expected.take_step(step).has(reply)
+  reply
+}
+
+type Tiny = Int where 1 <= it <= 2
+
+// Cy's short trips run into the others' now and then, so that most plans have changes.
+test "a plan is the model's, has the fewest changes, and is accepted when it's sent back" (
+  cleanings: [Bool; 3],
+  visits: [(SmallDay, SmallDay); 6],
+  cycle: (Tiny, Tiny),
+  wishes: [[SampleException; 4]; 3],
+) {
+  var state = State.new(), expected = Desk.new()
+  for i, door in Door.all {
+    _ = agreed_reply(
+      edit state,
+      edit expected,
+      :set_up(door, false, if cleanings[i] { 1 } else { 0 }),
+    )
+  }
+
+  no_wishes = [SampleException { kind: :nothing, first: 0, length: 0 }; 4]
+  for i, (start, length) in visits {
+    visitor = Sample { on: 1, off: 10, start, length, wishes: no_wishes }
+    _ = agreed_reply(
+      edit state,
+      edit expected,
+      :book(Door.all[i % 3], Worker.all[i / 3], false, visitor, []),
+    )
+  }
+
+  sample = Sample { on: cycle.0, off: cycle.1, start: 0, length: 40, wishes: wishes[0] }
+  request = expected.request(:plan(:cy, false, sample))
+  reply = agreed_reply(edit state, edit expected, :plan(:cy, false, sample))
+  fields = reply.strip_prefix("PLAN ")
+  expect fields.map(text => Int(text.count(":"))) == expected.fewest_changes(sample)
+  rooms = fields else return
+  expect send(edit state, "{request.replace("PLAN", "BOOK")} {rooms}") == "OK"
+  first_door = expected.book_plan(:cy, sample, rooms)
+
+  for later in wishes[1..] {
+    amendment = expected.request(:replan(first_door, :cy, 40, later))
+    found = agreed_reply(edit state, edit expected, :replan(first_door, :cy, 40, later))
+    changes = found.strip_prefix("PLAN room={first_door.name} ") else continue
+    var amended = copy state
+    expect send(edit amended, "{amendment.replace("REPLAN", "AMEND")} {changes}") == "OK"
+  }
 }
