@@ -117,7 +117,7 @@ fn read_amendment(edit fields: Fields) -> Amendment {
 fn read_changes(edit fields: Fields) -> Changes? {
   changes = try fields.optional("changes", parse_changes)
   if changes.size > max_changes { fail Refusal.full("changes") }
-  changes
+  changes  // allow(slow-guard): it compares at most 100 dates with each other.
 }
 
 fn read_exceptions(edit fields: Fields, prefix: Str = "") -> List<Exception> {

@@ -90,6 +90,25 @@ def check_full_camp():
     )
 
 
+def check_plans():
+    """Every trip in every busy room is compared, and the last stay fits none of them."""
+    late_clash = f"{every_other_night(1, leaves=99)} extra={date(3_658)}..{date(3_658)}"
+    expect(f"PLAN worker=bob {late_clash}", f"NOFIT nights={date(3_657)}..{date(3_659)}")
+
+    last = ROOMS[BUSY - 1]
+    expect(f"AMEND room={last} worker=ann end={date(3_650)}", "OK")
+    began = time.monotonic()
+    expect(f"PLAN worker=bob {late_clash}", f"PLAN room={last} changes=none")
+    print(f"the slowest plan took {time.monotonic() - began:.1f} s")
+
+    expect(f"BOOK room={ROOMS[0]} worker=bob {every_other_night(1, leaves=99)}", "OK")
+    expect(
+        f"REPLAN room={ROOMS[0]} worker=bob extra={date(3_658)}..{date(3_658)}",
+        f"PLAN room={ROOMS[0]} changes={date(3_657)}:{last}",
+    )
+    expect(f"CANCEL room={ROOMS[0]} worker=bob", "OK")
+
+
 def check_time_limit(server):
     """Suspends the server in the middle of a search, to use up the search's 30 s."""
     for seconds, expected in [(10, f"FREE count={BUSY} "), (31, "ERR busy")]:
@@ -160,6 +179,7 @@ server = start()
 try:
     check_strangers()
     check_full_camp()
+    check_plans()
     if BUSY == len(ROOMS):
         check_time_limit(server)
     check_full_room()

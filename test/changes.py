@@ -1,0 +1,93 @@
+#!/usr/bin/env python3
+"""Runs the built server on the largest change of rooms: 100 rooms given up for 100 others.
+
+The test runner starts this in an empty folder, and sets PROGRAM and PORT.
+"""
+import datetime
+import itertools
+import os
+import socket
+import subprocess
+import time
+from concurrent.futures import ThreadPoolExecutor
+
+TOKEN = "0123456789abcdef0123456789abcdef"
+PORT = int(os.environ["PORT"])
+ROOMS = [f"R{number:039}" for number in range(201)]
+WORKER = "w" * 40
+
+# How many others have a booking in each room. slow/worst_change.sh fills the rooms.
+OTHERS = int(os.environ.get("OTHERS", 3))
+request_ids = itertools.count()
+
+
+def start():
+    command = [os.environ["PROGRAM"], "--listen", f"127.0.0.1:{PORT}"]
+    environment = {**os.environ, "TOKENS": f"desk:{TOKEN}"}
+    server = subprocess.Popen(command, env=environment, stdout=subprocess.PIPE)
+    assert server.stdout.readline() == f"listening on 127.0.0.1:{PORT}\n".encode()
+    return server
+
+
+def expect(request, expected):
+    request_id = next(request_ids)
+    with socket.socket(socket.AF_INET, socket.SOCK_DGRAM) as terminal:
+        terminal.settimeout(40)
+        terminal.sendto(f"{TOKEN} {request_id} {request}".encode(), ("127.0.0.1", PORT))
+        reply = terminal.recv(65_535).decode()
+    assert reply == f"{request_id} {expected}\n", f"{request[:200]} gave {reply[:200]}"
+
+
+def expect_timed(request, expected):
+    began = time.monotonic()
+    expect(request, expected)
+    print(f"{request.split()[0]} took {time.monotonic() - began:.2f} s")
+
+
+def date(day):
+    return datetime.date(7000, 1, 1) + datetime.timedelta(day)
+
+
+def largest_roster(first):
+    """101 trips of one night, from that day. Moves and late dates take the most space to save."""
+    words = [f"shift=day cycle=1/1 start={date(first)} end={date(first + 200)}"]
+    trips = [date(first + 2 * i) for i in range(100)]
+    return " ".join(words + [f"move={trip}:{trip}..{trip}" for trip in trips])
+
+
+def changes(first, rooms):
+    return "changes=" + ",".join(f"{date(first + 2 + 2 * i)}:{room}" for i, room in enumerate(rooms))
+
+
+def fill(room):
+    expect(f"ROOM room={room} wing=ordinary cleaning=0", "OK")
+    for i in range(1, OTHERS + 1):
+        booking = f"{largest_roster(300 * i)} {changes(300 * i, [room] * 100)}"
+        expect(f"BOOK room={room} worker=w{i:039} {booking}", "OK")
+
+
+def expect_booking_in(rooms, shown):
+    for room in ROOMS:
+        expect(f"SHOW room={room} worker={WORKER}", shown if room in rooms else "ERR not_booked")
+
+
+server = start()
+try:
+    with ThreadPoolExecutor(4) as pool:
+        list(pool.map(fill, ROOMS))
+
+    first, old, new = ROOMS[0], ROOMS[1:101], ROOMS[101:]
+    booking = f"room={first} worker={WORKER}"
+    expect_timed(f"BOOK {booking} {largest_roster(0)} {changes(0, old)}", "OK")
+    expect_timed(f"REPLAN {booking}", f"PLAN room={first} {changes(0, old)}")
+    expect_timed(f"AMEND {booking} {changes(0, new)}", "OK")
+    expect(f"AMEND {booking} {changes(0, ['R'] * 4_900)}", "ERR full changes")
+
+    server.kill()
+    server.wait()
+    server = start()
+    expect_booking_in([first] + new, f"OK {largest_roster(0)} room={first} {changes(0, new)}")
+    expect_timed(f"CANCEL room={new[-1]} worker={WORKER}", "OK")
+    expect_booking_in([], None)
+finally:
+    server.kill()
