@@ -2,6 +2,7 @@
 import server/store
 import ./dates { Day, Span }
 import ./names { Name }
+import ./nights { is_during }
 import ./refusal { Refusal }
 import ./room { Occupant, Share, Shift }
 import ./roster { Amendment, Roster }
@@ -44,6 +45,26 @@ pub spec fn Booking.gives(self, room: Name, day: Int) -> Bool {
     }
 }
 
+// Whether that room keeps that night for the worker.
+pub spec fn Booking.has_night_in(self, room: Name, day: Day) -> Bool {
+  @names(room) and @occupant_of(room).nights().has_night(day)
+}
+
+// The worker is never left without a bed, and never takes up two.
+pub proof fn each_night_is_in_one_room(booking: Booking, day: Day) {
+  claim booking.roster.has_night(day) == booking.has_night_in(booking.room_on(day), day)
+  claim every room: Name {
+    if booking.has_night_in(room, day) { room == booking.room_on(day) }
+  }
+}
+
+// The worker never has to move out in the middle of a stay.
+pub proof fn no_stay_is_split(booking: Booking, room: Name, night: Day, next: Day) {
+  require next == night + 1 and booking.roster.is_mid_stay(next)
+
+  claim booking.has_night_in(room, night) == booking.has_night_in(room, next)
+}
+
 // ## Making one
 
 pub fn Booking.new(
@@ -60,6 +81,15 @@ pub fn Booking.new(
       and result.roster == roster
       and result.first_room == first_room
       and result.changes == changes
+  }
+
+  claim if fails {
+    fails Refusal.mid_stay(day)
+      and roster.is_mid_stay(day)
+      and (any change in changes { change.from == day })
+      and every change in changes {
+        if roster.is_mid_stay(change.from) { day <= change.from }
+      }
   }
 
   for change in changes {
@@ -85,6 +115,8 @@ pub fn Booking.amended(self, amendment: Amendment, changes: Changes?) -> Booking
       and result.changes == wanted
   }
 
+  claim not fails Refusal.clash(_, _) and not fails Refusal.clash_in(_, _, _)
+
   Booking(@worker, @shift, @roster.amended(amendment), @first_room, changes else @changes)
 }
 
@@ -92,6 +124,11 @@ pub fn Booking.amended(self, amendment: Amendment, changes: Changes?) -> Booking
 
 // Each comes once, in order of name.
 pub fn Booking.rooms(self) -> List<Name> {
+  claim every room: Name { result.has(room) == @names(room) }
+  claim every j in 0..result.size {
+    every i in 0..j { result[i] < result[j] }
+  }
+
   var rooms = @changes.map(change => change.room)
   rooms.push(@first_room)
   rooms.sort()
@@ -100,11 +137,27 @@ pub fn Booking.rooms(self) -> List<Name> {
 }
 
 pub fn Booking.room_on(self, day: Day) -> Name {
+  claim @gives(result, day) and @names(result)
+
   @changes.last_where(change => change.from <= day)?.room else @first_room
 }
 
 // What that room holds of the booking.
 pub fn Booking.occupant_of(self, room: Name) -> Occupant {
+  claim never panics
+  claim terminates
+  claim result.worker == @worker and result.shift == @shift and result.roster == @roster
+  claim match result.share {
+    none => @changes.is_empty()
+    some(share) => not @changes.is_empty() and share.first_room == @first_room
+  }
+
+  claim if @names(room) {
+    every day: Day {
+      result.nights().has_night(day) == (@roster.has_night(day) and @gives(room, day))
+    }
+  }
+
   share: Share? = if @changes.is_empty() {
     none
   } else {
@@ -115,8 +168,17 @@ pub fn Booking.occupant_of(self, room: Name) -> Occupant {
 }
 
 fn Booking.periods_in(self, room: Name) -> List<Span> {
+  claim every day: Day { is_during(result, day) == @gives(room, day) }
+
   var periods = List<Span>(), first = dates.first_day, is_here = room == @first_room
-  for change in @changes {
+  for at, change in @changes {
+    invariant periods.size <= at
+    invariant first == if at == 0 { dates.first_day } else { @changes[at - 1].from }
+    invariant is_here == (room == if at == 0 { @first_room } else { @changes[at - 1].room })
+    invariant every day: Day {
+      is_during(periods, day) == (day < first and @gives(room, day))
+    }
+
     if is_here and first < change.from { periods.push(Span { first, last: change.from - 1 }) }
     (first, is_here) = (change.from, change.room == room)
   }

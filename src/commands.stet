@@ -91,6 +91,8 @@ pub fn run_once(edit state: State, key: RequestKey, request: [u8], command: Comm
     state.receipts.holds(key, request, result) and state.receipts.ends_with(key)
   }
 
+  claim if was.is_valid() { state.is_valid() }
+
   if state.receipts.reply_to_repeat(key, request) is some(reply) { return reply }
   reply = run(edit state, command) catch refusal { refusal.reply() }
   state.receipts.add(key, request, reply)
@@ -111,6 +113,7 @@ pub fn run(edit state: State, command: Command) -> Text {
   }
 
   claim identical(state.receipts, old state.receipts)
+  claim if (old state).is_valid() { state.is_valid() }
 
   match command {
     :set_up_room(name, wing, cleaning) => state.set_up_room(name, wing, cleaning)

@@ -78,6 +78,13 @@ pub spec fn State.holds(self, booking: Booking) -> Bool {
   }
 }
 
+// It's one of the camp's bookings.
+pub spec fn State.has_booking(self, booking: Booking) -> Bool {
+  @holds(booking)
+    and (booking.changes.is_empty()
+      or identical(@with_changes.row((booking.first_room, booking.worker)), some(booking)))
+}
+
 pub spec fn State.has_same_camp(self, other: State) -> Bool {
   identical(@rooms, other.rooms) and identical(@with_changes, other.with_changes)
 }
@@ -92,7 +99,7 @@ pub spec fn State.can_book(self, booking: Booking) -> Bool {
 
 // Each room that the booking names has taken its part, and no other room has changed.
 pub spec fn State.is_booked(self, was: State, booking: Booking) -> Bool {
-  every name: Name {
+  @saves_changes_as(was, booking, booking) and every name: Name {
     if booking.names(name) {
       was.rooms.row(name) is some(before)
         and @rooms.row(name) is some(after)
@@ -105,13 +112,26 @@ pub spec fn State.is_booked(self, was: State, booking: Booking) -> Bool {
 
 // Each room that the booking names has let it go, and no other room has changed.
 pub spec fn State.is_canceled(self, was: State, booking: Booking) -> Bool {
-  every name: Name {
+  @saves_changes_as(was, booking, none) and every name: Name {
     if booking.names(name) {
       was.rooms.row(name) is some(before)
         and @rooms.row(name) is some(after)
         and after.is_canceled(before, booking.worker)
     } else {
       identical(@rooms.row(name), was.rooms.row(name))
+    }
+  }
+}
+
+// If the booking has changes, `saved` is now its row in `with_changes`. No other row has changed.
+spec fn State.saves_changes_as(self, was: State, booking: Booking, saved: Booking?) -> Bool {
+  every first_room: Name, worker: Name {
+    if first_room == booking.first_room
+        and worker == booking.worker
+        and not booking.changes.is_empty() {
+      identical(@with_changes.row((first_room, worker)), saved)
+    } else {
+      identical(@with_changes.row((first_room, worker)), was.with_changes.row((first_room, worker)))
     }
   }
 }
@@ -163,6 +183,15 @@ pub fn State.remove_room(edit self, name: Name) {
 
 // Finds the whole booking, through any of its rooms.
 pub fn State.booking(self, name: Name, worker: Name) -> Booking {
+  claim succeeds
+    == (@rooms.row(name) is some(room)
+      and any occupant in room.occupants { occupant.worker == worker })
+  claim if succeeds and @is_valid() {
+    result.worker == worker and result.names(name) and @has_booking(result)
+  }
+
+  claim not fails Refusal.clash(_, _) and not fails Refusal.clash_in(_, _, _)
+
   occupants = @room(name).occupants
   occupant = occupants.first_where(other => other.worker == worker) else fail Refusal.not_booked
   share = occupant.share else return Booking(worker, occupant.shift, occupant.roster, name)
@@ -171,8 +200,58 @@ pub fn State.booking(self, name: Name, worker: Name) -> Booking {
 
 // Every room is tried, since a later one may clash sooner. If any refuses, none is changed.
 pub fn State.book(edit self, booking: Booking) {
+  spec was = old self
+  claim succeeds == was.can_book(booking)
+  claim if succeeds { @is_booked(was, booking) }
+  claim if fails { identical(self, was) }
+  claim identical(@receipts, was.receipts)
+  claim if was.is_valid() { @is_valid() }
+  claim if fails Refusal.clash(day, worker) {
+    was.has_first_clash(booking, none, Clash { day, worker })
+  }
+
+  claim if fails Refusal.clash_in(room, day, worker) {
+    was.has_first_clash(booking, room, Clash { day, worker })
+  }
+
   var rooms = copy @rooms, first_refusal: (Refusal, Name)? = none
-  for name in booking.rooms() {
+  names = booking.rooms()
+  for at, name in names {
+    invariant every other: Name {
+      if not names[..at].has(other) { identical(rooms.row(other), @rooms.row(other)) }
+    }
+
+    invariant if first_refusal is none {
+      every done in names[..at] {
+        @rooms.row(done) is some(before)
+          and before.can_book(booking.occupant_of(done))
+          and rooms.row(done) is some(after)
+          and after.is_booked(before, booking.occupant_of(done))
+          and if before.is_valid() { after.is_valid() }
+      }
+    }
+
+    invariant if first_refusal is some((first, place)) {
+      booking.names(place)
+        and first is not :clash_in(_, _, _)
+        and not (@rooms.row(place) is some(before) and before.can_book(booking.occupant_of(place)))
+    }
+
+    invariant if first_refusal is some((:clash(day, worker), place)) {
+      @rooms.row(place) is some(before)
+        and before.has_first_clash(booking.occupant_of(place).nights(), Clash { day, worker })
+    }
+
+    invariant every done in names[..at] {
+      every day: Int {
+        if @rooms.row(done) is some(before)
+            and before.clashes_on(booking.occupant_of(done).nights(), day) {
+          first_refusal is some((first, _))
+            and (rank(first).0 < 3 or (rank(first).0 == 3 and rank(first).1 <= day))
+        }
+      }
+    }
+
     {
       var room = @room(name)
       room.book(booking.occupant_of(name))
@@ -210,14 +289,68 @@ fn rank(refusal: Refusal) -> (Int, Int) {
 
 // The camp as it would be if this booking of its own were canceled.
 pub fn State.without(self, booking: Booking) -> State {
+  claim if @holds(booking) { succeeds }
+  claim if succeeds {
+    result.is_canceled(self, booking) and identical(result.receipts, @receipts)
+  }
+
+  claim if @is_valid() and @has_booking(booking) { succeeds and result.is_valid() }
+  claim not fails Refusal.clash(_, _) and not fails Refusal.clash_in(_, _, _)
+
   var rest = copy self
-  for name in booking.rooms() { rest.change_room(name, room => room.cancel(booking.worker)) }
+  names = booking.rooms()
+  for at, name in names {
+    invariant identical(rest.receipts, @receipts) and identical(rest.with_changes, @with_changes)
+    invariant every other: Name {
+      if not names[..at].has(other) { identical(rest.rooms.row(other), @rooms.row(other)) }
+    }
+
+    invariant every done in names[..at] {
+      @rooms.row(done) is some(before)
+        and rest.rooms.row(done) is some(after)
+        and after.is_canceled(before, booking.worker)
+        and if before.is_valid() { after.is_valid() }
+    }
+
+    rest.change_room(name, room => room.cancel(booking.worker))
+  }
 
   if not booking.changes.is_empty() {
     rest.with_changes.remove((booking.first_room, booking.worker))
   }
 
+  proof canceling_keeps_the_rest_whole(self, rest, booking)
   rest
+}
+
+proof fn canceling_keeps_the_rest_whole(was: State, now: State, canceled: Booking) {
+  claim if was.is_valid() and was.has_booking(canceled) and now.is_canceled(was, canceled) {
+    now.keeps_bookings_whole()
+  }
+
+  if was.is_valid() and was.has_booking(canceled) and now.is_canceled(was, canceled) {
+    prove every name: Name {
+      if was.rooms.row(name) is some(before) {
+        now.rooms.row(name) is some(after) and every occupant in before.occupants {
+          after.occupants.has(occupant)
+            or (canceled.names(name) and occupant == canceled.occupant_of(name))
+        }
+      }
+    }
+
+    prove every name: Name {
+      if now.rooms.row(name) is some(after) {
+        was.rooms.row(name) is some(before) and every occupant in after.occupants {
+          before.occupants.has(occupant)
+            and not (canceled.names(name) and occupant.worker == canceled.worker)
+        }
+      }
+    }
+
+    prove every first_room: Name, worker: Name {
+      if now.with_changes.row((first_room, worker)) is some(booking) { now.holds(booking) }
+    }
+  }
 }
 
 // The new booking has to fit as any other would, since someone else may have taken the nights that
