@@ -1,8 +1,7 @@
 // A whole booking, and which of its nights are slept in each of its rooms.
 import server/store
-import ./dates { Day, Span }
+import ./dates { is_during, Day, Span }
 import ./names { Name }
-import ./nights { is_during }
 import ./refusal { Refusal }
 import ./room { Occupant, Share, Shift }
 import ./roster { Amendment, Roster }
@@ -35,14 +34,17 @@ pub spec fn Booking.names(self, room: Name) -> Bool {
   room == @first_room or any change in @changes { change.room == room }
 }
 
-// Whether that's the worker's room on that day: the latest change's, or else the first room.
 pub spec fn Booking.gives(self, room: Name, day: Int) -> Bool {
-  (room == @first_room and every change in @changes { day < change.from })
-    or any latest in @changes {
-      latest.room == room and latest.from <= day and every change in @changes {
-        if change.from <= day { change.from <= latest.from }
-      }
+  is_room_on(@first_room, @changes, room, day)
+}
+
+// The worker's room on a day is the latest change's, or else the first room.
+pub spec fn is_room_on(first_room: Name, changes: [Change], room: Name, day: Int) -> Bool {
+  (room == first_room and every change in changes { day < change.from }) or any latest in changes {
+    latest.room == room and latest.from <= day and every change in changes {
+      if change.from <= day { change.from <= latest.from }
     }
+  }
 }
 
 // Whether that room keeps that night for the worker.

@@ -14,6 +14,17 @@ pub fn text(day: Day) -> Text { "{time.Date.from_day_number(day)}" }
 // Both ends are included.
 pub data Span { first: Day, last: Day } where first <= last
 
+pub spec fn is_during(spans: [Span], day: Int) -> Bool {
+  any span in spans { span.first <= day <= span.last }
+}
+
+// They're in order, with at least a day between one and the next.
+pub spec fn are_apart(spans: [Span]) -> Bool {
+  every j in 0..spans.size {
+    every i in 0..j { spans[i].last + 1 < spans[j].first }
+  }
+}
+
 pub fn Span.overlaps(self, other: Span) -> Bool { @first <= other.last and other.first <= @last }
 
 pub fn Span.text(self) -> Text { "{text(@first)}..{text(@last)}" }

@@ -1,14 +1,10 @@
 // The nights that a worker sleeps in one room.
-import ./dates { Day, Span }
+import ./dates { is_during, Day, Span }
 import ./roster { Roster }
 
 // A worker who changes rooms sleeps in each one only during its periods. With no list of periods,
 // all of the roster's nights count.
 pub data Nights { roster: read Roster, periods: [Span]? = none }
-
-pub spec fn is_during(periods: [Span], day: Int) -> Bool {
-  any period in periods { period.first <= day <= period.last }
-}
 
 pub spec fn Nights.has_night(self, day: Int) -> Bool {
   @roster.has_night(day) and if @periods is some(periods) { is_during(periods, day) }

@@ -58,6 +58,15 @@ pub fn run(state: State, query: Query) -> Text {
     }
   }
 
+  // A plan's reply gives what the planner found in this camp, for this request.
+  claim if succeeds and query is :plan(worker, shift, roster) {
+    result == plan_reply(plan.plan(state, worker, shift, roster))
+  }
+
+  claim if succeeds and query is :replan(name, worker, amendment) {
+    result == plan_reply(plan.replan(state, state.booking(name, worker), amendment))
+  }
+
   match query {
     :find(shift, roster, after) =>
       found_reply(search.find(state.rooms, shift, roster), roster, after)
@@ -101,6 +110,9 @@ fn itinerary_fields(booking: Booking) -> Text {
 }
 
 fn plan_reply(planned: Plan) -> Text {
+  claim result.starts_with("PLAN ") == (planned is :found(_))
+  claim (result == "NONE") == (planned is :no_room)
+
   match planned {
     :found(booking) => "PLAN {itinerary_fields(booking)}"
     :no_room => "NONE"

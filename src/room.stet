@@ -1,7 +1,7 @@
 // One room, and the rules for changing it. Other modules can't write its fields.
 import server/store
 import ./clash { both_need_room, keep_apart, CleaningDays }
-import ./dates { Day, Span }
+import ./dates { are_apart, Day, Span }
 import ./names { Name }
 import ./nights { Nights }
 import ./refusal { Refusal }
@@ -106,6 +106,26 @@ pub spec fn Room.can_book(self, occupant: Occupant) -> Bool {
     and @occupants.size < 100
 }
 
+// Nothing but the nights could keep this worker from booking it.
+pub spec fn Room.is_open_to(self, worker: Name, shift: Shift) -> Bool {
+  (shift is :night) == (@wing is :quiet)
+    and (every other in @occupants { other.worker != worker })
+    and @occupants.size < 100
+}
+
+// Nobody sleeps there during the stay, or so near it that there's no time to clean.
+pub spec fn Room.fits(self, stay: Span) -> Bool {
+  every occupant in @occupants { keeps_clear(occupant.nights(), stay, @cleaning) }
+}
+
+spec fn keeps_clear(nights: Nights, stay: Span, cleaning: Int) -> Bool {
+  every night: Day {
+    if nights.has_night(night) {
+      night + cleaning < stay.first or stay.last + cleaning < night
+    }
+  }
+}
+
 // Everyone in the room would still be in the right wing, with time to clean between their stays.
 pub spec fn Room.can_set_up(self, wing: Wing, cleaning: Int) -> Bool {
   (every occupant in @occupants { (occupant.shift is :night) == (wing is :quiet) })
@@ -179,8 +199,9 @@ pub fn Room.first_clash(self, nights: Nights) -> Clash? {
   earliest
 }
 
-// Whether it could take a booking of this worker's, whatever its nights.
 pub fn Room.could_hold(self, worker: Name, shift: Shift) -> Bool {
+  claim result == @is_open_to(worker, shift)
+
   @wing.suits(shift)
     and @occupants.size < max_occupants
     and not @occupants.any(other => other.worker == worker)
@@ -189,11 +210,41 @@ pub fn Room.could_hold(self, worker: Name, shift: Shift) -> Bool {
 // For each stay, whether the room is free for it, with time to clean before and after. The stays
 // are in order, so an occupant's next night is only looked up once they've passed the last one.
 pub fn Room.fits_each(self, stays: [Span]) -> List<Bool> {
+  claim result.size == stays.size
+  claim if are_apart(stays) {
+    every at, stay in stays { result[at] == @fits(stay) }
+  }
+
   var fits = List.filled(stays.size, true)
-  for occupant in @occupants {
+  for done, occupant in @occupants {
+    invariant fits.size == stays.size
+    invariant if are_apart(stays) {
+      every i, stay in stays {
+        fits[i]
+          == every other in @occupants[..done] { keeps_clear(other.nights(), stay, @cleaning) }
+      }
+    }
+
+    spec before = fits
     nights = occupant.nights()
     var night = nights.first_night() else continue
     for at, stay in stays {
+      invariant fits.size == stays.size and nights.has_night(night)
+      invariant if are_apart(stays) {
+        every i in 0..stays.size {
+          fits[i] == (before[i] and (i >= at or keeps_clear(nights, stays[i], @cleaning)))
+        }
+      }
+
+      // The nights that were skipped are too early to matter to any stay that's left.
+      invariant if are_apart(stays) {
+        every other: Day {
+          every i in at..stays.size {
+            if nights.has_night(other) and other < night { other + @cleaning < stays[i].first }
+          }
+        }
+      }
+
       if night + @cleaning < stay.first {
         night = nights.next_night(stay.first - @cleaning) else break
       }

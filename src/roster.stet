@@ -1,6 +1,6 @@
 // The nights that one worker sleeps at the camp: a repeating cycle, and the exceptions to it.
 import server/store
-import ./dates { Day, Span }
+import ./dates { are_apart, is_during, Day, Span }
 import ./refusal { Refusal }
 
 pub type DaysOn = Int where 1 <= it <= 366
@@ -62,6 +62,11 @@ pub spec fn Roster.has_night(self, day: Int) -> Bool {
 
 // A stay is an unbroken run of nights.
 pub spec fn Roster.is_mid_stay(self, day: Int) -> Bool { @has_night(day) and @has_night(day - 1) }
+
+// They're exactly its stays, in order.
+pub spec fn Roster.has_stays(self, stays: [Span]) -> Bool {
+  are_apart(stays) and every day: Day { @has_night(day) == is_during(stays, day) }
+}
 
 pub spec fn Exception.touches(self, day: Int, on: Int) -> Bool { @adds(day) or @removes(day, on) }
 
@@ -271,8 +276,13 @@ pub fn Roster.sleeps_on(self, day: Int) -> Bool {
 
 // Returns each unbroken run of nights, in order.
 pub fn Roster.stays(self) -> List<Span> {
+  claim @has_stays(result)
+
   var stays = List<Span>(), from = Int.min_value()
   while @next_night(from) is some(first) {
+    invariant are_apart(stays) and every stay in stays { stay.last + 1 < from }
+    invariant every day: Day { is_during(stays, day) == (day < from and @has_night(day)) }
+
     last = @last_night_of_stay(first)
     stays.push(Span { first, last })
     from = last + 2
@@ -283,6 +293,11 @@ pub fn Roster.stays(self) -> List<Span> {
 
 // Nights that were added are passed over all at once, since there can be millions of them.
 fn Roster.last_night_of_stay(self, night: Day) -> Day {
+  claim night <= result and not @has_night(result + 1)
+  claim every day: Day {
+    if night < day <= result { @has_night(day) }
+  }
+
   var last = night
   while @next_night(last + 1) is some(next) and next == last + 1 {
     last = next

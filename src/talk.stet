@@ -112,6 +112,8 @@ fn run_query(query: Query) -> Text {
       or any slots.try_run<Text>(_, _, _) returned some(reply) { reply == result }
   }
 
+  claim if fails and query is :plan(_, _, _) | :replan(_, _, _) { slots.try_run failed _ }
+
   // The camp that's read is the saved one.
   claim before queries.run(camp, _) {
     any saved_state.Database<State>.state(_) returned saved { identical(camp, saved.value) }
