@@ -174,7 +174,6 @@ fn Booking.periods_in(self, room: Name) -> List<Span> {
 
   var periods = List<Span>(), first = dates.first_day, is_here = room == @first_room
   for at, change in @changes {
-    invariant periods.size <= at
     invariant first == if at == 0 { dates.first_day } else { @changes[at - 1].from }
     invariant is_here == (room == if at == 0 { @first_room } else { @changes[at - 1].room })
     invariant every day: Day {

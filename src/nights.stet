@@ -21,7 +21,6 @@ pub fn Nights.next_night(self, from: Int) -> Day? {
   periods = @periods else return night
   loop {
     decreases 3_000_000 - night  // Every Day is below three million.
-    invariant from <= night and @roster.has_night(night)
     invariant every other: Day {
       if from <= other and @has_night(other) { night <= other }
     }

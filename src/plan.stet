@@ -27,6 +27,8 @@ data Planner {
 // The room takes every stay from some starting one up to, but not including, `end`.
 data Run { room: Name, end: Size }
 
+// ## What a plan means
+
 pub spec fn is_for(booking: Booking, worker: Name, shift: Shift, roster: Roster) -> Bool {
   booking.worker == worker and booking.shift == shift and booking.roster == roster
 }
@@ -54,6 +56,8 @@ pub spec fn is_first_misfit(
       if earlier.first < stay.first { fits_somewhere(state, worker, shift, earlier) }
     }
 }
+
+// ## Finding one
 
 // Fails if the plan would have too many changes.
 pub fn plan(state: State, worker: Name, shift: Shift, roster: Roster) -> Plan {
@@ -177,7 +181,6 @@ fn Planner.runs(self, kept: [Name?]) -> List<Run?> {
   var runs: List<Run?> =
     List.filled_by(kept.size, at => kept[at].map(room => Run { room, end: at + 1 }))
   for row in @state.rooms.all() {
-    invariant runs.size == kept.size
     invariant every at in 0..runs.size {
       if kept[at] is not none { runs[at] is not none }
     }
@@ -214,8 +217,6 @@ fn offer(edit runs: List<Run?>, room: Name, fits: [Bool], kept: [Name?]) {
   var end: Size = fits.size
   for at in reverse 0..fits.size {
     invariant runs.size == fits.size and is_run_end(fits, kept, at, end)
-    invariant every i in 0..at { runs[i] == (old runs)[i] }
-    invariant every i in at..runs.size { is_offered((old runs)[i], runs[i], room, fits, kept, i) }
 
     if not fits[at] or kept[at] is not none {
       end = at
@@ -228,6 +229,8 @@ fn offer(edit runs: List<Run?>, room: Name, fits: [Bool], kept: [Name?]) {
 // Takes the first stay's run, then the one that starts where that ends, and so on.
 fn Planner.follow(self, runs: [Run?], first_room: Name) -> Plan {
   spec is_ready = @roster.has_stays(@stays) and @are_sound(runs) and @can_use(first_room)
+  spec is_greedy = @are_longest(runs)
+    and if runs.first() is some(some(run)) { run.room == first_room }
   claim if succeeds { result is not :no_room }
   claim if is_ready and succeeds and result is :found(booking) {
     booking.first_room == first_room and @is_way(booking)
@@ -241,9 +244,7 @@ fn Planner.follow(self, runs: [Run?], first_room: Name) -> Plan {
       }
   }
 
-  claim if is_ready
-      and @are_longest(runs)
-      and (if runs.first() is some(some(run)) { run.room == first_room }) {
+  claim if is_ready and is_greedy {
     every other: Booking {
       if @is_way(other) {
         succeeds and result is :found(booking) and booking.changes.size <= other.changes.size
@@ -254,9 +255,7 @@ fn Planner.follow(self, runs: [Run?], first_room: Name) -> Plan {
   var changes = List<Change>(), at: Size = 0
   while at < @stays.size {
     invariant if is_ready { @has_housed(first_room, changes, at) }
-    invariant if is_ready
-        and @are_longest(runs)
-        and (if runs.first() is some(some(run)) { run.room == first_room }) {
+    invariant if is_ready and is_greedy {
       @are_all_needed(changes)
         and (at == 0
           or at == @stays.size

@@ -129,7 +129,6 @@ proof fn no_way_changes_later(planner: Planner, changes: [Change], other: Bookin
   if count > 0 {
     no_way_changes_later(planner, changes, other, count - 1)
     room = if count == 1 { other.first_room } else { other.changes[count - 2].room }
-    prove planner.needs_change(since(changes, count - 1), changes[count - 1].from)
     prove any stay in planner.stays {
       since(changes, count - 1) <= stay.first <= changes[count - 1].from
         and not other.gives(room, stay.first)
@@ -138,20 +137,6 @@ proof fn no_way_changes_later(planner: Planner, changes: [Change], other: Bookin
 }
 
 // ## What BOOK accepts
-
-proof fn whole_stay_is_in_one_room(booking: Booking, stay: Span, name: Name) {
-  require every night: Day {
-    if stay.first <= night <= stay.last { booking.roster.has_night(night) }
-  }
-
-  claim every day: Day {
-    if stay.first <= day <= stay.last {
-      booking.gives(name, day) == booking.gives(name, stay.first)
-    }
-  }
-
-  prove every change in booking.changes { not (stay.first < change.from <= stay.last) }
-}
 
 proof fn ways_are_accepted(planner: Planner, booking: Booking) {
   require planner.roster.has_stays(planner.stays)
@@ -184,8 +169,6 @@ proof fn room_is_free_for_its_stays(booking: Booking, stays: [Span], name: Name,
     every day: Day {
       if stay.first <= day <= stay.last { nights.has_night(day) == booking.gives(name, stay.first) }
     }
-  } by {
-    whole_stay_is_in_one_room(booking, stay, name)
   }
 
   prove every stay in stays {

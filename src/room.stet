@@ -216,15 +216,7 @@ pub fn Room.fits_each(self, stays: [Span]) -> List<Bool> {
   }
 
   var fits = List.filled(stays.size, true)
-  for done, occupant in @occupants {
-    invariant fits.size == stays.size
-    invariant if are_apart(stays) {
-      every i, stay in stays {
-        fits[i]
-          == every other in @occupants[..done] { keeps_clear(other.nights(), stay, @cleaning) }
-      }
-    }
-
+  for occupant in @occupants {
     spec before = fits
     nights = occupant.nights()
     var night = nights.first_night() else continue

@@ -242,6 +242,7 @@ pub fn State.book(edit self, booking: Booking) {
         and before.has_first_clash(booking.occupant_of(place).nights(), Clash { day, worker })
     }
 
+    // No clash so far is earlier than the one that's kept, unless a graver fault has been found.
     invariant every done in names[..at] {
       every day: Int {
         if @rooms.row(done) is some(before)
@@ -300,7 +301,6 @@ pub fn State.without(self, booking: Booking) -> State {
   var rest = copy self
   names = booking.rooms()
   for at, name in names {
-    invariant identical(rest.receipts, @receipts) and identical(rest.with_changes, @with_changes)
     invariant every other: Name {
       if not names[..at].has(other) { identical(rest.rooms.row(other), @rooms.row(other)) }
     }
@@ -334,15 +334,6 @@ proof fn canceling_keeps_the_rest_whole(was: State, now: State, canceled: Bookin
         now.rooms.row(name) is some(after) and every occupant in before.occupants {
           after.occupants.has(occupant)
             or (canceled.names(name) and occupant == canceled.occupant_of(name))
-        }
-      }
-    }
-
-    prove every name: Name {
-      if now.rooms.row(name) is some(after) {
-        was.rooms.row(name) is some(before) and every occupant in after.occupants {
-          before.occupants.has(occupant)
-            and not (canceled.names(name) and occupant.worker == canceled.worker)
         }
       }
     }
