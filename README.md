@@ -2,7 +2,8 @@
 A UDP server that finds a mining camp room whose other occupants will be away. A reception terminal
 sends a worker's cycle, starting date and contract end. The server allows for leave, cleaning days
 and quiet wings, and returns the rooms that fit throughout, or else the longest fit and the date of
-its first clash. It keeps the camp's rooms and bookings on disk.
+its first clash. It can also find a room for each stay, for a worker who may change rooms between
+them. It keeps the camp's rooms and bookings on disk.
 
 ## Running it
 Build it with `stet build`. Give each terminal a name, and a random token of at least 16 bytes with
@@ -27,6 +28,21 @@ Then, in bash:
     ask r5 FIND shift=day cycle=4/10 start=2027-03-10 end=2027-12-31
     # r5 PARTIAL room=A1 through=2027-06-15 clash=2027-06-16 with=ann
 
+Now Ann's next trip is two nights late, and runs into Bob's. The server finds her another room for
+just that trip:
+
+    ask r6 BOOK room=A1 worker=bob shift=day cycle=4/10 start=2027-06-30 end=2027-12-31
+    # r6 OK
+    ask r7 ROOM room=A2 wing=ordinary cleaning=1
+    # r7 OK
+    late=move=2027-06-21:2027-06-23..2027-06-30
+    ask r8 AMEND room=A1 worker=ann $late
+    # r8 ERR clash date=2027-06-30 with=bob
+    ask r9 REPLAN room=A1 worker=ann $late
+    # r9 PLAN room=A1 changes=2027-06-23:A2,2027-07-05:A1
+    ask r10 AMEND room=A1 worker=ann $late changes=2027-06-23:A2,2027-07-05:A1
+    # r10 OK
+
 ## The protocol
 A request is one datagram, `TOKEN ID VERB key=value …`, and its reply is one that begins with the
 same ID. Without a known token and an ID, there's no reply. Nothing is encrypted, so keep the server
@@ -35,8 +51,10 @@ on a network that you trust. IDs, rooms and workers have 1 to 40 letters, digits
 | Request | What it does |
 |-|-|
 | `FIND shift= ROSTER [after=]` | Searches the camp, and reserves nothing |
-| `BOOK room= worker= shift= ROSTER` | Gives a worker the room, if it fits throughout |
-| `AMEND room= worker= [end=] [EXCEPTION…] [undo-EXCEPTION…]` | Changes a booking all at once, if it still fits |
+| `PLAN worker= shift= ROSTER` | Finds a room for each stay of a new booking, and reserves nothing |
+| `BOOK room= worker= shift= ROSTER [changes=]` | Gives a worker the room or rooms, if they fit throughout |
+| `REPLAN room= worker= [end=] [EXCEPTION…] [undo-EXCEPTION…]` | Finds the rooms for an amendment, and reserves nothing |
+| `AMEND room= worker= [end=] [EXCEPTION…] [undo-EXCEPTION…] [changes=]` | Changes a booking all at once, if it still fits |
 | `CANCEL room= worker=` | Removes a booking |
 | `ROOM room= wing= cleaning=` | Adds a room, or changes one if its occupants still fit |
 | `REMOVE room=` | Removes a room that has no bookings |
@@ -60,6 +78,30 @@ A ROSTER is `cycle=ON/OFF start=DATE end=DATE [EXCEPTION…]`. The first trip be
 | `PARTIAL room= through= clash= with=` | No room is free, and this one fits longest. The worker's nights up to and including `through` fit, with time to clean, and it's `none` if even the first doesn't. `clash` is the first day that both workers need the room |
 | `NONE` | The camp has no room in a wing for that shift |
 
+A *stay* is an unbroken run of a booking's nights, and a worker can change rooms between stays. With
+`changes=DATE:ROOM,DATE:ROOM,…`, the worker sleeps in each room from that date's night until the next
+change. Before any change it's the *first room*, which BOOK's `room=` fixes for good. The dates have
+to ascend, and one in the middle of a stay gets `ERR mid_stay`. AMEND replaces the whole list, or
+keeps it if the field is absent, and `changes=none` is the empty list.
+
+Each room counts only the nights slept there, and its own cleaning after them. But every room that a
+booking names holds it, even with no nights there, and AMEND, REPLAN, CANCEL and SHOW reach it
+through any of them. If a booking has changes, SHOW's reply ends with `room=FIRST changes=LIST`, and
+a clash that refuses it ends with `room=ROOM`.
+
+PLAN and REPLAN use only rooms that could hold the booking: those in its wing that aren't full and
+have no other booking of that worker. In REPLAN, each stay keeps the room that it has for its first
+night, if the whole stay fits there. The earliest stay without a room, and those without one that
+directly follow it, go to the room that fits the most of them in a row, or the first such by name.
+That repeats until every stay has a room.
+
+| Reply to PLAN or REPLAN | Meaning |
+|-|-|
+| `PLAN room= changes=` | Copy these fields into BOOK or AMEND |
+| `NONE` | No room could hold the booking |
+| `NOFIT nights=FIRST..LAST` | This is the earliest stay that fits no such room |
+| `ERR full changes` | Every stay fits somewhere, but the plan would have more than 100 changes |
+
 Other requests get `OK …`. Any request can get `ERR` and a reason, such as `bad end` or
 `clash date=2027-06-16 with=ann`, which src/refusal.stet lists. A refused request changes nothing,
 but a command that gets `ERR down` may or may not have been saved.
@@ -70,23 +112,27 @@ So give each new command an ID that the terminal has never used, or it gets an o
 `ERR id_reused`.
 
 **If BOOK gets `ERR full room`, cancel a booking there that has finished, and book again with a new
-ID.** A room holds 100 bookings, and finished ones count until they're canceled. A search still
+ID.** A room holds 100 bookings, and finished ones count until they're canceled. FIND still
 offers such a room if it's free. SHOW lists the room's workers, and gives each one's dates.
 
-A search gets `ERR busy` if it takes over 30 s, or if 256 others are under way. Each copy of a search
-is run, so don't resend one in a hurry. Searches don't hold up commands, ROOMS or SHOW.
+FIND, PLAN and REPLAN are searches. One gets `ERR busy` if it takes over 30 s, or if 256 others are
+under way. Each copy of a search is run, so don't resend one in a hurry. Searches don't hold up
+commands, ROOMS or SHOW.
 
-A camp can have 10,000 rooms, a room 100 bookings, and a booking 100 exceptions and a contract of
-3,660 days. A cycle has 1 to 366 days on and 0 to 366 off. On a 4-core machine, with a ten-year 1/1
-roster and 100 exceptions in every room, a search that has to compare every trip takes 5 to 8 s,
-and one that clashes early takes 10 ms. Fuller rooms take longer: with nine ten-year 1/9 rosters in
-each, it's 17 s, so a camp within these quotas can have searches that always get `ERR busy`.
+A camp can have 10,000 rooms, a room 100 bookings, and a booking 100 exceptions, 100 changes and a
+contract of 3,660 days. A cycle has 1 to 366 days on and 0 to 366 off. On a 4-core machine, with a
+ten-year 1/1 roster and 100 exceptions in every room, a FIND that has to compare every trip takes 5
+to 8 s, and one that clashes early takes 10 ms. A plan always compares every trip, and takes 4 s.
+Fuller rooms take longer: with nine ten-year 1/9 rosters in each, FIND takes 17 s, so a camp within
+these quotas can have searches that always get `ERR busy`. The largest command, an AMEND that gives
+up 100 full rooms for 100 others, takes 0.7 s.
 
 ## What's proved
-These hold for all rosters, rooms and commands. `Roster.has_night` defines which nights a roster has.
+These hold for all rosters, rooms and commands. `Roster.has_night` defines which nights a roster has,
+and `is_room_on` which room a booking gives for each.
 
 **Searches** (search.stet, queries.stet)
-- A search finds exactly the rooms, in the wing for that shift, where no night of the stay or its
+- FIND finds exactly the rooms, in the wing for that shift, where no night of the stay or its
   cleaning time overlaps another occupant's. It says `FREE` exactly if there's such a room, and
   `NONE` exactly if the camp has no room in that wing. The pages of a `FREE` are cut from exactly
   those rooms.
@@ -97,6 +143,19 @@ These hold for all rosters, rooms and commands. `Roster.has_night` defines which
   (talk.stet, main.stet).
 - Comparing a roster with a room always ends, and never panics.
 
+**Plans** (plan.stet, queries.stet)
+- A plan from PLAN fits the camp that it was made for, so BOOK accepts it there. So does AMEND, for a
+  plan from REPLAN and the same amendment.
+- If there's any way to book PLAN's request, PLAN finds one, and no way has fewer changes. It says
+  `NONE` exactly if no room could hold the booking.
+- The stay in a `NOFIT` is one of the roster's, and is the earliest that fits no such room.
+
+**Changes of room** (booking.stet)
+- Each night of a booking is held in exactly one of its rooms, which is the one that its changes
+  give, and no room holds any other night for it. No stay is split between rooms.
+- Changes are refused as `mid_stay` exactly if one would split a stay, and the earliest is named.
+- An amendment keeps the first room, and keeps the changes unless it gives others.
+
 **Rosters** (roster.stet)
 - A night that no exception touches follows the cycle from its starting date. An amendment changes
   only the nights that its exceptions name, and those between the old and new ends.
@@ -104,10 +163,11 @@ These hold for all rosters, rooms and commands. `Roster.has_night` defines which
 - Exceptions are accepted exactly if there are at most 100, none contradicts another, and each move
   names a trip of the contract.
 
-**Commands** (commands.stet, room.stet)
-- A new command gets `OK` exactly if it fits its room and the quotas. It has then had its whole
-  effect on that room, and none on any other. A refused one changes no room.
-- A clash that refuses a booking, an amendment or a longer cleaning time is real, and the earliest.
+**Commands** (commands.stet, state.stet, room.stet)
+- A new command gets `OK` exactly if it fits all of its rooms and the quotas. It has then had its
+  whole effect on each of those rooms, and none on any other. A refused one changes no room.
+- A clash that refuses a booking, an amendment or a longer cleaning time is real, and is the
+  earliest in any of its rooms. It names its room exactly if it refuses a booking with changes.
 - A repeat of a command that's remembered changes nothing, and gets the first reply.
 - A command is run on the camp that the store then saves, in the name of its token's terminal. It
   gets its reply only from a change that has been saved, or else gets `ERR down` (talk.stet).
@@ -116,6 +176,7 @@ These hold for all rosters, rooms and commands. `Roster.has_night` defines which
 added later has to keep them too.
 - No room has two workers' nights together or too close to clean between, a night worker outside a
   quiet wing or a day worker in one, or two bookings for one worker.
+- A booking with changes is in every room that it names, and no part of it is in any other.
 - The replies to the last 100,000 commands are kept.
 
 **Strangers** (main.stet, talk.stet)
@@ -129,8 +190,9 @@ added later has to keep them too.
 
 ### Where the proofs stop
 - They begin once a request has been parsed. Of a reply's text, they cover whether it's `OK`, `FREE`,
-  `PARTIAL`, `NONE` or `ERR`, and which room, clash and worker a `PARTIAL` gives. They don't cover
-  how a date or a page of rooms is written, or the date and the name in an `ERR clash`.
+  `PARTIAL`, `PLAN`, `NONE` or `ERR`, and which room, clash and worker a `PARTIAL` gives. They don't
+  cover how a date, a page of rooms, a plan or a `NOFIT` is written or read back, or the date and the
+  names in an `ERR clash`.
 - They don't say that a request is served. A server that never replied, or always said `ERR busy` or
   `ERR down`, would meet them.
 - They take Stet's libraries at their word: that the store keeps what it has confirmed and runs one
@@ -144,6 +206,8 @@ added later has to keep them too.
 ## What's only tested
 - Reading requests and writing replies, including dates, pages, `through`, the breaking of ties,
   ROOMS and SHOW, and which reason a refusal gives.
+- Which rooms a plan picks among those that fit, that REPLAN leaves a stay in its room if it can, and
+  that it finds a plan whenever it should.
 - Which worker is named when a longer cleaning time is refused, and that a reused ID gets
   `ERR id_reused`.
 - That a terminal with a token is answered, even while searches pile up, and that the token it
@@ -151,10 +215,11 @@ added later has to keep them too.
 - That the server starts with good tokens and answers every one, and that a bad one gives exit code 2
   and a message with no token or name in it (main.tests, test/tokens.py).
 - That a confirmed change survives a crash, a power failure or a bad disk, that copies of a datagram
-  that arrive together are acted on once, and that two terminals can't both take the same nights
-  (main.tests).
+  that arrive together are acted on once, that two terminals can't both take the same nights, and
+  that a crash leaves a command in all of a booking's rooms or in none (main.tests).
 
 Rosters, clashes and searches are also compared with a slow model that marks a calendar day by day
 (model.tests), and the whole server with a plain one (desk.tests), through late copies and power
 failures. test/run.py fills a camp through the built server, and floods it with searches.
-slow/worst_search.sh times the 1/1 search above, and checks its limit of 30 s.
+slow/worst_search.sh times the 1/1 searches above, and checks FIND's limit of 30 s. test/changes.py
+moves a booking between 201 rooms, and slow/worst_change.sh does so with all of them full.
