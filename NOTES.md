@@ -56,7 +56,8 @@ None.
   can't fall in the middle of a stay either.
 - If a booking has several faults, the refusal is the first of these that applies in any of its
   rooms: `bad changes`, `full changes`, `mid_stay`, `no_such_room`, `already_booked`, `wrong_wing`,
-  `clash`, `full room`. AMEND finds the booking and amends its roster before it looks for `mid_stay`.
+  `clash`, `full room`. AMEND finds the booking and amends its roster before it looks for
+  `mid_stay`.
 - A clash that refuses ROOM never ends with `room=`, even if it's between bookings with changes.
 - REPLAN moves only the stays that no longer fit, so its plan may not have the fewest changes.
 - The server doesn't use today's date. A finished booking stays until it's canceled, and counts

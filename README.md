@@ -79,10 +79,10 @@ A ROSTER is `cycle=ON/OFF start=DATE end=DATE [EXCEPTION…]`. The first trip be
 | `NONE` | The camp has no room in a wing for that shift |
 
 A *stay* is an unbroken run of a booking's nights, and a worker can change rooms between stays. With
-`changes=DATE:ROOM,DATE:ROOM,…`, the worker sleeps in each room from that date's night until the next
-change. Before any change it's the *first room*, which BOOK's `room=` fixes for good. The dates have
-to ascend, and one in the middle of a stay gets `ERR mid_stay`. AMEND replaces the whole list, or
-keeps it if the field is absent, and `changes=none` is the empty list.
+`changes=DATE:ROOM,DATE:ROOM,…`, the worker sleeps in each room from that date's night until the
+next change. Before any change it's the *first room*, which BOOK's `room=` fixes for good. The dates
+have to ascend, and one in the middle of a stay gets `ERR mid_stay`. AMEND replaces the whole list,
+or keeps it if the field is absent, and `changes=none` is the empty list.
 
 Each room counts only the nights slept there, and its own cleaning after them. But every room that a
 booking names holds it, even with no nights there, and AMEND, REPLAN, CANCEL and SHOW reach it
@@ -128,8 +128,8 @@ these quotas can have searches that always get `ERR busy`. The largest command, 
 up 100 full rooms for 100 others, takes 0.7 s.
 
 ## What's proved
-These hold for all rosters, rooms and commands. `Roster.has_night` defines which nights a roster has,
-and `is_room_on` which room a booking gives for each.
+These hold for all rosters, rooms and commands. `Roster.has_night` defines which nights a roster
+has, and `is_room_on` which room a booking gives for each.
 
 **Searches** (search.stet, queries.stet)
 - FIND finds exactly the rooms, in the wing for that shift, where no night of the stay or its
@@ -144,8 +144,8 @@ and `is_room_on` which room a booking gives for each.
 - Comparing a roster with a room always ends, and never panics.
 
 **Plans** (plan.stet, queries.stet)
-- A plan from PLAN fits the camp that it was made for, so BOOK accepts it there. So does AMEND, for a
-  plan from REPLAN and the same amendment.
+- A plan from PLAN fits the camp that it was made for, so BOOK accepts it there. So does AMEND, for
+  a plan from REPLAN and the same amendment.
 - If there's any way to book PLAN's request, PLAN finds one, and no way has fewer changes. It says
   `NONE` exactly if no room could hold the booking.
 - The stay in a `NOFIT` is one of the roster's, and is the earliest that fits no such room.
@@ -153,7 +153,7 @@ and `is_room_on` which room a booking gives for each.
 **Changes of room** (booking.stet)
 - Each night of a booking is held in exactly one of its rooms, which is the one that its changes
   give, and no room holds any other night for it. No stay is split between rooms.
-- Changes are refused as `mid_stay` exactly if one would split a stay, and the earliest is named.
+- Changes are accepted for a roster exactly if none of them falls in the middle of a stay.
 - An amendment keeps the first room, and keeps the changes unless it gives others.
 
 **Rosters** (roster.stet)
@@ -191,8 +191,8 @@ added later has to keep them too.
 ### Where the proofs stop
 - They begin once a request has been parsed. Of a reply's text, they cover whether it's `OK`, `FREE`,
   `PARTIAL`, `PLAN`, `NONE` or `ERR`, and which room, clash and worker a `PARTIAL` gives. They don't
-  cover how a date, a page of rooms, a plan or a `NOFIT` is written or read back, or the date and the
-  names in an `ERR clash`.
+  cover how a date, a page of rooms, a plan or a `NOFIT` is written or read back, or the date and
+  the names in an `ERR clash`.
 - They don't say that a request is served. A server that never replied, or always said `ERR busy` or
   `ERR down`, would meet them.
 - They take Stet's libraries at their word: that the store keeps what it has confirmed and runs one
@@ -206,10 +206,10 @@ added later has to keep them too.
 ## What's only tested
 - Reading requests and writing replies, including dates, pages, `through`, the breaking of ties,
   ROOMS and SHOW, and which reason a refusal gives.
-- Which rooms a plan picks among those that fit, that REPLAN leaves a stay in its room if it can, and
-  that it finds a plan whenever it should.
-- Which worker is named when a longer cleaning time is refused, and that a reused ID gets
-  `ERR id_reused`.
+- Which rooms a plan picks among those that fit, that REPLAN leaves a stay in its room if it can,
+  and that it finds a plan whenever it should.
+- Which worker is named when a longer cleaning time is refused, which date an `ERR mid_stay` gives,
+  and that a reused ID gets `ERR id_reused`.
 - That a terminal with a token is answered, even while searches pile up, and that the token it
   begins with is never logged, saved or sent back.
 - That the server starts with good tokens and answers every one, and that a bad one gives exit code 2

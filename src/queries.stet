@@ -59,8 +59,12 @@ pub fn run(state: State, query: Query) -> Text {
   }
 
   // A plan's reply gives what the planner found in this camp, for this request.
-  claim if succeeds and query is :plan(worker, shift, roster) {
-    result == plan_reply(plan.plan(state, worker, shift, roster))
+  claim if query is :plan(worker, shift, roster) {
+    if plan.plan(state, worker, shift, roster) returns planned {
+      succeeds and result == plan_reply(planned)
+    } else {
+      fails
+    }
   }
 
   claim if succeeds and query is :replan(name, worker, amendment) {
