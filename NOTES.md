@@ -1,7 +1,11 @@
 # Notes
 
 ## Open questions
-None.
+- Should PURGE remove a booking whose contract has ended, but which still needs a room? The ticket
+  says that every contract that ends before DATE goes. But extra nights and moved trips can come
+  after the end, and so can the cleaning after the last night. Removing such a booking would let
+  someone else be given a room that's slept in or uncleaned, against rules 1 and 4. So PURGE leaves
+  it until a later date, and doesn't count it. CANCEL still removes it.
 
 ## Rules that must always hold
 1. A room is called free only if no night of the stay or its cleaning time overlaps another
@@ -24,6 +28,10 @@ None.
 13. Each night of a booking is held in exactly one room, and no stay is split between rooms.
 14. A plan that's sent back to an unchanged camp is accepted, and no way to book PLAN's request has
     fewer changes.
+15. PURGE never removes or alters a booking whose contract ends on or after its date, or one that
+    the room doesn't hold.
+16. The number in PURGE's reply is exactly the number of bookings that went, and a refused PURGE
+    removes none.
 
 ## Other rules
 - Eight days on is eight nights, and the contract's end is the last night that the cycle can claim.
@@ -51,7 +59,7 @@ None.
 - A worker has at most one booking in a room, but may have others in other rooms, even for the same
   nights. Names are case-sensitive.
 - Every room that a booking names holds it, even with no nights there. Its first room is fixed for
-  good, so only CANCEL lets that one go.
+  good, so only CANCEL or PURGE lets that one go.
 - A change may name the room that the worker already has. It's kept and shown like any other, and
   can't fall in the middle of a stay either.
 - If a booking has several faults, the refusal is the first of these that applies in any of its
@@ -60,8 +68,11 @@ None.
   `mid_stay`.
 - A clash that refuses ROOM never ends with `room=`, even if it's between bookings with changes.
 - REPLAN moves only the stays that no longer fit, so its plan may not have the fewest changes.
-- The server doesn't use today's date. A finished booking stays until it's canceled, and counts
-  toward the room's quota and against a longer cleaning time.
+- The server doesn't use today's date. A finished booking stays until it's canceled or purged, and
+  counts toward the room's quota and against a longer cleaning time.
+- PURGE takes its date on trust, so one that's in the future removes bookings that are yet to finish.
+- PURGE goes by each room's cleaning time as it is then, after the booking's last night in that room.
+  A booking that it leaves doesn't count toward its 200 rooms.
 - To book a partial fit, end the contract by `through`, and also leave out or shorten the extra
   nights and moves that come after it.
 - Among partial fits that are equally long, the later clash wins, and then the first name.
