@@ -22,6 +22,7 @@ pub spec fn is_acceptable(state: State, command: Command) -> Bool {
       and rest.can_book(now)
     :cancel(name, worker) => state.rooms.row(name) is some(room)
       and any occupant in room.occupants { occupant.worker == worker }
+    :purge(name, _) => state.rooms.row(name) is not none
   }
 }
 
@@ -44,6 +45,7 @@ pub spec fn is_carried_out(command: Command, before: State, after: State) -> Boo
       and after.is_booked(rest, now)
     :cancel(name, worker) =>
       before.booking(name, worker) returns was and after.is_canceled(before, was)
+    :purge(name, _) => after.rooms.row(name) is not none
   }
 }
 
@@ -64,7 +66,7 @@ pub spec fn first_clashes_at(state: State, command: Command, place: Name?, first
       and was.amended(amendment, changes) returns now
       and state.without(was) returns rest
       and rest.has_first_clash(now, place, first)
-    :remove_room(_) | :cancel(_, _) => false
+    :remove_room(_) | :cancel(_, _) | :purge(_, _) => false
   }
 }
 
@@ -124,6 +126,7 @@ pub fn run(edit state: State, command: Command) -> Text {
       state.replace(was, was.amended(amendment, changes))
     }
     :cancel(name, worker) => state = state.without(state.booking(name, worker))
+    :purge(name, today) => return "OK removed={state.purge(name, today)}"
   }
 
   "OK"

@@ -1,7 +1,7 @@
 // Parses a request. README.md describes the protocol.
 import ./booking { max_changes, Booking, Change, Changes }
 import ./clash { CleaningDays }
-import ./dates
+import ./dates { Day }
 import ./fields { Fields }
 import ./names { Name }
 import ./refusal { Refusal }
@@ -33,6 +33,7 @@ pub type Command =
   | book(Booking)
   | amend(room: Name, worker: Name, amendment: Amendment, changes: Changes?)
   | cancel(room: Name, worker: Name)
+  | purge(room: Name, before: Day)
 
 pub fn parse(text: [u8]) -> Request {
   words = text.utf8_lossy().words().map(word => Text(word))
@@ -88,6 +89,7 @@ fn read_command(verb: Str, edit fields: Fields) -> Command {
       read_changes(edit fields),
     )
     "CANCEL" => :cancel(fields.name("room"), fields.name("worker"))
+    "PURGE" => :purge(fields.name("room"), fields.required("before", dates.parse))
     else => fail Refusal.unknown_command
   }
 }

@@ -18,7 +18,7 @@ pub type Refusal =
   | wrong_wing
   | clash(day: Day, worker: Name)
   | clash_in(room: Name, day: Day, worker: Name)  // For a booking that has changes.
-  | full(what: Text)  // The camp, the room, the roster or the changes have reached their quota.
+  | full(what: Text)  // The camp, a room, a roster, its changes or a purge would be over quota.
 
 pub fn Refusal.reply(self) -> Text {
   claim result.starts_with("ERR ")

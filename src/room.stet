@@ -271,6 +271,10 @@ pub fn Room.cancel(edit self, worker: Name) {
   _ = @occupants.remove(at)
 }
 
+pub fn Room.cancel_all(edit self, workers: [Name]) {
+  @occupants.retain(occupant => not workers.has(occupant.worker))
+}
+
 // Changes the room's wing and cleaning time, if everyone in it could still have booked it.
 pub fn Room.set_up(edit self, wing: Wing, cleaning: CleaningDays) {
   claim succeeds == (old self).can_set_up(wing, cleaning)

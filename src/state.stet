@@ -3,12 +3,16 @@ import server/saved_state
 import server/store
 import ./booking { Booking }
 import ./clash { CleaningDays }
+import ./dates { Day }
 import ./names { Name }
 import ./receipts { Receipts }
 import ./refusal { Refusal }
 import ./room { Clash, Room, Wing }
 
 const max_rooms = 10_000
+
+// A purge rewrites each of its rooms in one change, and the store limits the size of a change.
+const max_purged_rooms = 200
 
 pub type State {
   pub readonly rooms: store.Table<Name, Room> = store.Table(max_rows: max_rooms),
@@ -350,4 +354,62 @@ pub fn State.replace(edit self, was: Booking, now: Booking) {
   var changed = @without(was)
   changed.book(now)
   self = changed
+}
+
+// ## Purging
+
+// Whether its contract ended before that day, and it has no more need of any room. A late trip,
+// extra nights and cleaning can all outlast the contract.
+fn State.is_finished(self, booking: Booking, today: Day) -> Bool {
+  booking.roster.contract.end < today and booking.rooms().all(name => {
+    cleaning = @rooms.read(name, room => room.cleaning) else panic("a booking's rooms exist")
+    booking.occupant_of(name).nights().next_night(today - cleaning) is none
+  })
+}
+
+fn State.finished_bookings(self, name: Name, today: Day) -> List<Booking> {
+  var finished = List<Booking>()
+  for occupant in @room(name).occupants {
+    booking = @booking(name, occupant.worker)
+    if @is_finished(booking, today) { finished.push(booking) }
+  }
+
+  finished
+}
+
+// Each comes once, in order of name.
+fn rooms_of(bookings: [Booking]) -> List<Name> {
+  var names = bookings.flat_map(booking => booking.rooms())
+  names.sort()
+  names.dedup()
+  names
+}
+
+// Removes the room's finished bookings from all of their rooms, and returns how many there were.
+// They may all share the same rooms, so each room is rewritten once, and not for each booking.
+pub fn State.purge(edit self, name: Name, today: Day) -> Int {
+  finished = @finished_bookings(name, today)
+  names = rooms_of(finished)
+  if names.size > max_purged_rooms { fail Refusal.full("purge") }
+
+  for other in names {
+    var room = @rooms.get(other) else panic("a booking's rooms exist")
+    room.cancel_all(workers_in(other, finished))
+    @rooms.put(other, room)
+  }
+
+  for booking in finished {
+    if not booking.changes.is_empty() { @with_changes.remove((booking.first_room, booking.worker)) }
+  }
+
+  finished.size
+}
+
+// A worker may have some other booking in a room that theirs doesn't name.
+fn workers_in(name: Name, bookings: [Booking]) -> List<Name> {
+  bookings
+    .filter(
+      booking => booking.first_room == name or booking.changes.any(change => change.room == name)
+    )
+    .map(booking => booking.worker)
 }

@@ -1,4 +1,4 @@
-// Bookings that use several rooms.
+// Bookings that use several rooms, and purges.
 import ./camp { camp_after, expect_replies, late_trip, send }
 import ./desk { Desk, Door, Step, Switches, Worker }
 import ./model { Sample, SmallCleaning }
@@ -165,4 +165,181 @@ test "bookings with changes agree with the plain model" (
     expect Set.of(send(edit state, request).words().map(word => Text(word)))
       == Set.of(reply.words().map(word => Text(word)))
   }
+}
+
+// ## Purging
+
+fn book(room: Str, worker: Str, roster: Str) -> Text {
+  "BOOK room={room} worker={worker} shift=day {roster}"
+}
+
+test "a contract that ends on a purge's date hasn't finished, even if its last nights are leave" {
+  var state = camp_after([
+    "ROOM room=B1 wing=ordinary cleaning=0",
+    book("B1", "dee", "cycle=1/0 start=2027-05-01 end=2027-05-10"),
+    book("B1", "eve", "cycle=1/0 start=2027-05-11 end=2027-05-31 leave=2027-05-15..2027-05-31"),
+  ])
+  expect_replies(edit state, [
+    ("PURGE room=B1 before=0000-01-01", "OK removed=0"),
+    ("PURGE room=B1 before=2027-05-10", "OK removed=0"),
+    ("PURGE room=B1 before=2027-05-11", "OK removed=1"),
+    ("PURGE room=B1 before=2027-05-31", "OK removed=0"),
+    ("PURGE room=B1 before=2027-06-01", "OK removed=1"),
+    ("SHOW room=B1", "OK wing=ordinary cleaning=0 workers="),
+    ("PURGE room=B1 before=9999-12-31", "OK removed=0"),
+  ])
+}
+
+const fay = "cycle=7/7 start=2027-03-01 end=2027-04-04 changes=2027-03-15:C2,2027-03-29:C1"
+
+test "a booking with changes is purged through any of its rooms, and goes from all of them" {
+  var state = camp_after([
+    "ROOM room=C1 wing=ordinary cleaning=1",
+    "ROOM room=C2 wing=ordinary cleaning=1",
+    book("C1", "fay", fay),
+    book("C1", "gus", "cycle=1/0 start=2027-04-10 end=2027-04-12"),
+  ])
+  expect_replies(edit state, [
+    ("PURGE room=C2 before=2027-05-01", "OK removed=1"),
+    ("SHOW room=C1", "OK wing=ordinary cleaning=1 workers=gus"),
+    ("REMOVE room=C2", "OK"),
+  ])
+  expect state.with_changes.size() == 0
+}
+
+test "a purge leaves a worker's other booking, even in a room that it clears of someone else" {
+  var state = camp_after([
+    "ROOM room=C1 wing=ordinary cleaning=1",
+    "ROOM room=C2 wing=ordinary cleaning=1",
+    book("C1", "fay", fay),
+    book("C1", "gus", "cycle=1/0 start=2027-04-10 end=2027-04-12"),
+    book("C2", "gus", "cycle=1/0 start=2027-04-20 end=2027-04-22"),
+  ])
+  expect_replies(edit state, [
+    ("PURGE room=C1 before=2027-05-01", "OK removed=2"),
+    ("SHOW room=C2", "OK wing=ordinary cleaning=1 workers=gus"),
+  ])
+}
+
+test "a purge makes space in a full room" {
+  var state = camp_after(["ROOM room=D1 wing=ordinary cleaning=0"])
+  for i in 0..100 {
+    night = days_into_2026(i)
+    expect send(edit state, book("D1", "w{i}", "cycle=1/0 start={night} end={night}")) == "OK"
+  }
+
+  expect_replies(edit state, [
+    ("BOOK room=D1 worker=hal {ann}", "ERR full room"),
+    ("PURGE room=D1 before=2027-01-09", "OK removed=100"),
+    ("BOOK room=D1 worker=hal {ann}", "OK"),
+  ])
+}
+
+fn days_into_2026(days: Int) -> Text {
+  dates.text((dates.parse("2026-01-01") else panic("it's a date")) + days)
+}
+
+test "a bad purge is told what's wrong" {
+  var state = camp_after(["ROOM room=F1 wing=ordinary cleaning=0"])
+  expect_replies(edit state, [
+    ("PURGE room=F1", "ERR missing before"),
+    ("PURGE before=2027-02-01", "ERR missing room"),
+    ("PURGE room=F1 before=2027-02-30", "ERR bad before"),
+    ("PURGE room=F1 before=2027-02-01 worker=ann", "ERR unknown_field"),
+    ("PURGE room=Z9 before=2027-02-01", "ERR no_such_room"),
+  ])
+}
+
+// One change for every other night after the first, each to the next room.
+fn nightly_changes(first_night: Int, first_room: Int, count: Int) -> Text {
+  changes = List.filled_by(
+    count,
+    i => "{days_into_2026(first_night + 2 + 2 * i)}:G{(first_room + i).zero_pad(3)}",
+  )
+  "changes={changes.join(",")}"
+}
+
+// Between them, Kim and Lee name 201 rooms.
+fn camp_with_kim_and_lee() -> State {
+  var state = State.new()
+  for i in 0..=200 { state.set_up_room("G{i.zero_pad(3)}", :ordinary, 0) }
+
+  expect_replies(edit state, [
+    (
+      book("G000", "kim", "cycle=1/1 start=2026-01-01 end=2026-07-20 {nightly_changes(0, 1, 100)}"),
+      "OK",
+    ),
+    (
+      book(
+        "G000",
+        "lee",
+        "cycle=1/1 start=2026-01-02 end=2026-07-21 {nightly_changes(1, 101, 100)}",
+      ),
+      "OK",
+    ),
+  ])
+  state
+}
+
+test "a purge clears at most 200 rooms" {
+  var state = camp_with_kim_and_lee()
+  expect_replies(edit state, [
+    ("PURGE room=G000 before=2027-01-09", "ERR full purge"),
+    ("SHOW room=G000", "OK wing=ordinary cleaning=0 workers=kim,lee"),
+    ("AMEND room=G000 worker=lee {nightly_changes(1, 101, 99)}", "OK"),
+    ("PURGE room=G000 before=2027-01-09", "OK removed=2"),
+    ("SHOW room=G199", "OK wing=ordinary cleaning=0 workers="),
+  ])
+}
+
+test "a booking that a purge leaves doesn't count toward its 200 rooms" {
+  var state = camp_with_kim_and_lee()
+  expect_replies(edit state, [
+    ("AMEND room=G000 worker=lee extra=2027-01-09..2027-01-09", "OK"),
+    ("PURGE room=G000 before={each("2026-07-21", "2027-01-09")}", "OK removed=1"),
+    ("SHOW room=G000", "OK wing=ordinary cleaning=0 workers=lee"),
+  ])
+}
+
+test "a purge doesn't give away nights that come after the contract's end" {
+  late = each("extra=2027-04-20..2027-04-26", "move=2027-03-29:2027-04-20..2027-04-26")
+  var state =
+    camp_after(["ROOM room=A1 wing=ordinary cleaning=0", "BOOK room=A1 worker=ann {ann} {late}"])
+  expect_replies(edit state, [
+    ("PURGE room=A1 before=2027-04-05", "OK removed=0"),
+    ("PURGE room=A1 before=2027-04-26", "OK removed=0"),
+    (
+      book("A1", "bob", "cycle=1/0 start=2027-04-26 end=2027-04-30"),
+      "ERR clash date=2027-04-26 with=ann",
+    ),
+    ("PURGE room=A1 before=2027-04-27", "OK removed=1"),
+  ])
+}
+
+test "a purge doesn't give away a room that's still being cleaned" {
+  var state = camp_after(["ROOM room=A1 wing=ordinary cleaning=2", "BOOK room=A1 worker=ann {ann}"])
+  expect_replies(edit state, [
+    ("PURGE room=A1 before=2027-04-05", "OK removed=0"),
+    ("PURGE room=A1 before=2027-04-06", "OK removed=0"),
+    (
+      book("A1", "bob", "cycle=1/0 start=2027-04-06 end=2027-04-30"),
+      "ERR clash date=2027-04-06 with=ann",
+    ),
+    ("PURGE room=A1 before=2027-04-07", "OK removed=1"),
+  ])
+}
+
+test "a purge waits for each room's own cleaning, after the last night in that room" {
+  var state = camp_after([
+    "ROOM room=C1 wing=ordinary cleaning=0",
+    "ROOM room=C2 wing=ordinary cleaning=30",
+    book("C1", "fay", fay),
+  ])
+
+  // Her last night in C2 is 2027-03-21.
+  room = each("C1", "C2")
+  expect_replies(edit state, [
+    ("PURGE room={room} before=2027-04-20", "OK removed=0"),
+    ("PURGE room={room} before=2027-04-21", "OK removed=1"),
+  ])
 }
