@@ -10,6 +10,9 @@ pub type Worker = ann | bob | cy
 // Changes of room, in any order. Of those on one day, the first is used.
 pub type Switches = List<(SmallDay, Door)> where it.size <= 3
 
+// Generated contracts have all ended by the last of these days.
+pub type Today = Int where 0 <= it <= 85
+
 pub type Step =
   | set_up(Door, is_quiet: Bool, SmallCleaning)
   | remove(Door)
@@ -17,6 +20,7 @@ pub type Step =
   // The booking gets this length, and these exceptions in place of its own.
   | amend(Door, Worker, length: SmallDay, wishes: [SampleException; 4], Switches?)
   | cancel(Door, Worker)
+  | purge(Door, Today)
   | find(is_night: Bool, Sample)
   | plan(Worker, is_night: Bool, Sample)
   | replan(Door, Worker, length: SmallDay, wishes: [SampleException; 4])
@@ -130,6 +134,7 @@ pub fn Desk.request(self, step: Step) -> Text {
       "AMEND {@amendment(door, worker, length, wishes)} {changes}"
     }
     :cancel(door, worker) => "CANCEL room={door.name} worker={worker.name}"
+    :purge(door, today) => "PURGE room={door.name} before={date(today)}"
     :find(is_night, sample) => "FIND {stay(is_night, sample)}"
     :plan(worker, is_night, sample) => "PLAN worker={worker.name} {stay(is_night, sample)}"
     :replan(door, worker, length, wishes) => "REPLAN {@amendment(door, worker, length, wishes)}"
@@ -170,6 +175,7 @@ pub fn Desk.take_step(edit self, step: Step) -> List<Text> {
       @amend(door, worker, length, wishes, switches),
     ]
     :cancel(door, worker) => [@cancel(door, worker)]
+    :purge(door, today) => [@purge(door, today)]
     :find(is_night, sample) => [@find(is_night, sample.nights())]
     :plan(worker, is_night, sample) => [@plan(worker, is_night, sample.nights(), none)]
     :replan(door, worker, length, wishes) => [@replan(door, worker, length, wishes)]
@@ -253,6 +259,21 @@ fn Desk.cancel(edit self, door: Door, worker: Worker) -> Text {
   if not @rooms.has(door) { return "ERR no_such_room" }
   _ = @bookings.remove(@booking(door, worker) else return "ERR not_booked")
   "OK"
+}
+
+fn Desk.purge(edit self, door: Door, today: Int) -> Text {
+  if not @rooms.has(door) { return "ERR no_such_room" }
+  kept = @bookings.filter(booking => {
+    not booking.names(door)
+      or booking.sample.start + booking.sample.length >= today
+      or @rooms.any(
+        (other, room) => model.held_days(booking.nights_in(other), room.cleaning)[today..].has(true)
+      )
+  })
+
+  removed = @bookings.size - kept.size
+  @bookings = kept
+  "OK removed={removed}"
 }
 
 fn Desk.find(self, is_night: Bool, nights: [Bool]) -> Text {

@@ -256,18 +256,26 @@ fn changes_in_each_room() -> List<Text> {
 
 test "whatever fails, a command takes effect in all of a booking's rooms or in none" {
   (was, now, out) = ("2027-03-15:A2", "2027-03-15:A3,2027-03-29:A4", "not_booked")
-  is_cancel = each(false, true)
-  request = if is_cancel { "r9 CANCEL room=A2 worker=ann" } else { rehouse_ann }
+  (request, done) = each(
+    (rehouse_ann, "r9 OK"),
+    ("r9 CANCEL room=A2 worker=ann", "r9 OK"),
+    ("r9 PURGE room=A2 before=2028-02-01", "r9 OK removed=1"),
+  )
   before: List<Text> = [was, was, out, out]
-  after: List<Text> = if is_cancel { [out, out, out, out] } else { [now, out, now, now] }
+  after: List<Text> = if request == rehouse_ann {
+    [now, out, now, now]
+  } else {
+    [out, out, out, out]
+  }
+
   with_ann_in_two_rooms(() => {
     reply = simulate(() => ask("desk", request))
     power_loss()
     start([])
     shown = changes_in_each_room()
-    expect shown == after or (shown == before and reply != "r9 OK")
+    expect shown == after or (shown == before and not reply.starts_with("r9 OK"))
 
-    expect send("new-socket", "{token_of("desk")} {request}") == "r9 OK"
+    expect send("new-socket", "{token_of("desk")} {request}") == done
     expect changes_in_each_room() == after
   })
 }
@@ -288,6 +296,66 @@ test "when two bookings want one room at once, the loser is left in none of its 
     } else {
       expect replies == ("r9 ERR clash date=2027-03-15 with=bob room=A3", "r9 OK")
       expect workers == ["ann", "bob", "bob"]
+    }
+  })
+}
+
+test "a purge clears only the room's finished bookings, and they stay gone after a restart" {
+  with_room(() => {
+    for i, request in [
+      "ROOM room=A2 wing=ordinary cleaning=1",
+      "BOOK room=A1 worker=ann shift=day cycle=7/7 start=2027-01-04 end=2027-02-07",
+      "BOOK room=A1 worker=bob shift=day cycle=5/9 start=2027-01-12 end=2027-02-13",
+      "BOOK room=A1 worker=cy shift=day cycle=7/7 start=2027-03-01 end=2027-06-30",
+      "BOOK room=A2 worker=ann shift=day cycle=1/0 start=2027-02-15 end=2027-02-16",
+    ] {
+      expect ask("desk", "s{i} {request}") == "s{i} OK"
+    }
+
+    expect ask("desk", "p1 PURGE room=A1 before=2027-01-20") == "p1 OK removed=0"
+    expect ask("desk", "p2 PURGE room=A1 before=2027-03-01") == "p2 OK removed=2"
+
+    power_loss()
+    start([])
+    expect workers_in_room() == "cy"
+    expect ask("desk", "q SHOW room=A2") == "q OK wing=ordinary cleaning=1 workers=ann"
+  })
+}
+
+test "a repeat of a purge gets the first count, and leaves what has been booked since" {
+  with_server(() => {
+    book = "BOOK room=E1 shift=day cycle=1/0"
+    purge = "p1 PURGE room=E1 before=2027-02-01"
+    expect ask("desk", "r1 ROOM room=E1 wing=ordinary cleaning=0") == "r1 OK"
+    expect ask("desk", "r2 {book} worker=ivy start=2027-01-01 end=2027-01-05") == "r2 OK"
+    expect ask("desk", purge) == "p1 OK removed=1"
+    expect ask("desk", "r3 {book} worker=jo start=2027-01-10 end=2027-01-12") == "r3 OK"
+
+    power_loss()
+    start([])
+    expect ask("desk", purge) == "p1 OK removed=1"
+    expect ask("desk", "q SHOW room=E1") == "q OK wing=ordinary cleaning=0 workers=jo"
+  })
+}
+
+test "when two purges and an extension meet, the booking is either extended or counted once" {
+  with_ann_in_two_rooms(() => {
+    requests = [
+      "p1 PURGE room=A1 before=2028-02-01",
+      "p2 PURGE room=A2 before=2028-02-01",
+      "r9 AMEND room=A2 worker=ann end=2028-02-01",
+    ]
+    replies = simulate(only: [], () => {
+      tasks.map_index(3, i => send("socket-{i}", "{token_of("desk")} {requests[i]}"))
+    })
+
+    if replies[2] == "r9 OK" {
+      expect replies == ["p1 OK removed=0", "p2 OK removed=0", "r9 OK"]
+      expect workers_in_room() == "ann"
+    } else {
+      expect replies == ["p1 OK removed=1", "p2 OK removed=0", "r9 ERR not_booked"]
+        or replies == ["p1 OK removed=0", "p2 OK removed=1", "r9 ERR not_booked"]
+      expect workers_in_room() == ""
     }
   })
 }

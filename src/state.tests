@@ -1,6 +1,6 @@
 // Bookings that use several rooms, and purges.
 import ./camp { camp_after, expect_replies, late_trip, send }
-import ./desk { Desk, Door, Step, Switches, Worker }
+import ./desk { Desk, Door, Step, Switches, Today, Worker }
 import ./model { Sample, SmallCleaning }
 
 const ann = "shift=day cycle=7/7 start=2027-03-01 end=2027-04-04"
@@ -150,13 +150,22 @@ test "bookings with changes agree with the plain model" (
   bookings: [(Door, Worker, Sample, Switches); 8],
   later: List<Step>,
 ) {
+  expect_model_agrees(cleanings, bookings, later)
+}
+
+fn expect_model_agrees(
+  cleanings: [SmallCleaning; 3],
+  bookings: [(Door, Worker, Sample, Switches); 8],
+  later: [Step],
+) {
   var steps = List.filled_by(3, i => Step.set_up(Door.all[i], false, cleanings[i]))
   for (door, worker, sample, switches) in bookings {
     steps.push(:book(door, worker, false, sample, switches))
   }
 
   var state = State.new(), expected = Desk.new()
-  for step in steps + later {
+  steps.extend(later)
+  for step in steps {
     reply = send(edit state, expected.request(step))
     expect expected.take_step(step).has(reply)
   }
@@ -342,4 +351,17 @@ test "a purge waits for each room's own cleaning, after the last night in that r
     ("PURGE room={room} before=2027-04-20", "OK removed=0"),
     ("PURGE room={room} before=2027-04-21", "OK removed=1"),
   ])
+}
+
+test "purging a room day after day agrees with the plain model" (
+  cleanings: [SmallCleaning; 3],
+  bookings: [(Door, Worker, Sample, Switches); 8],
+  door: Door,
+  last: Today,
+) {
+  expect_model_agrees(
+    cleanings,
+    bookings,
+    List.filled_by(last + 1, today => Step.purge(door, today)),
+  )
 }
