@@ -1,5 +1,6 @@
 #!/usr/bin/env python3
 """Runs the built server on the largest change of rooms: 100 rooms given up for 100 others.
+Then it runs the largest purges.
 
 The test runner starts this in an empty folder, and sets PROGRAM and PORT.
 """
@@ -71,6 +72,29 @@ def expect_booking_in(rooms, shown):
         expect(f"SHOW room={room} worker={WORKER}", shown if room in rooms else "ERR not_booked")
 
 
+def check_purge_of_most_rooms(first, old, new):
+    """Two bookings go and all the others stay, which leaves the most to save."""
+    other = f"room={first} worker={'x' * 40}"
+    purge = f"PURGE room={first} before={date(300)}"
+    expect(f"CANCEL room={first} worker=w{1:039}", "OK")
+    expect(f"BOOK room={first} worker={WORKER} {largest_roster(0)} {changes(0, old)}", "OK")
+    expect(f"BOOK {other} {largest_roster(1)} {changes(1, new)}", "OK")
+    expect(purge, "ERR full purge")
+    expect(f"AMEND {other} {changes(1, new[:-1])}", "OK")
+    expect_timed(purge, "OK removed=2")
+
+
+def check_purge_of_most_bookings(first, old):
+    """Every booking that goes is in all of the same 101 rooms."""
+    today = date(300 * (OTHERS + 1))
+    for room in [first] + old:
+        expect(f"PURGE room={room} before={today}", f"OK removed={OTHERS - (room == first)}")
+    for i in range(OTHERS + 1):
+        booking = f"{largest_roster(300 * i)} {changes(300 * i, old)}"
+        expect(f"BOOK room={first} worker=w{i:039} {booking}", "OK")
+    expect_timed(f"PURGE room={old[-1]} before={today}", f"OK removed={OTHERS + 1}")
+
+
 server = start()
 try:
     with ThreadPoolExecutor(4) as pool:
@@ -89,5 +113,15 @@ try:
     expect_booking_in([first] + new, f"OK {largest_roster(0)} room={first} {changes(0, new)}")
     expect_timed(f"CANCEL room={new[-1]} worker={WORKER}", "OK")
     expect_booking_in([], None)
+
+    check_purge_of_most_rooms(first, old, new)
+    check_purge_of_most_bookings(first, old)
+    server.kill()
+    server.wait()
+    server = start()
+    others = ",".join(f"w{i:039}" for i in range(1, OTHERS + 1))
+    for room in ROOMS:
+        workers = others if room in new else ""
+        expect(f"SHOW room={room}", f"OK wing=ordinary cleaning=0 workers={workers}")
 finally:
     server.kill()
