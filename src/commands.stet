@@ -22,7 +22,7 @@ pub spec fn is_acceptable(state: State, command: Command) -> Bool {
       and rest.can_book(now)
     :cancel(name, worker) => state.rooms.row(name) is some(room)
       and any occupant in room.occupants { occupant.worker == worker }
-    :purge(name, _) => state.rooms.row(name) is not none
+    :purge(name, today) => state.can_purge(name, today)
   }
 }
 
@@ -45,8 +45,20 @@ pub spec fn is_carried_out(command: Command, before: State, after: State) -> Boo
       and after.is_booked(rest, now)
     :cancel(name, worker) =>
       before.booking(name, worker) returns was and after.is_canceled(before, was)
-    :purge(name, _) => after.rooms.row(name) is not none
+    :purge(name, today) => after.is_purged(before, name, today)
   }
+}
+
+// The reply to a command that has been carried out. Every booking that a purge removes was in its
+// room, so that room's loss is the count.
+spec fn is_confirmation(reply: Str, command: Command, before: State, after: State) -> Bool {
+  :purge(name, _) = command else return reply == "OK"
+  reply.starts_with("OK ")
+    and if before.is_valid() {
+      before.rooms.row(name) is some(was)
+        and after.rooms.row(name) is some(now)
+        and reply == "OK removed={was.occupants.size - now.occupants.size}"
+    }
 }
 
 spec fn differ_only_in(name: Name, before: State, after: State) -> Bool {
@@ -84,9 +96,13 @@ pub fn run_once(edit state: State, key: RequestKey, request: [u8], command: Comm
   }
 
   // A new command gets OK exactly when it has been carried out, and its reply is remembered.
-  claim if is_new and was.is_valid() { (result == "OK") == is_acceptable(was, command) }
+  claim if is_new and was.is_valid() { result.starts_with("OK") == is_acceptable(was, command) }
   claim if is_new {
-    if result == "OK" { is_carried_out(command, was, state) } else { state.has_same_camp(was) }
+    if result.starts_with("OK") {
+      is_carried_out(command, was, state) and is_confirmation(result, command, was, state)
+    } else {
+      state.has_same_camp(was)
+    }
   }
 
   claim if is_new and was.is_valid() {
@@ -104,7 +120,10 @@ pub fn run_once(edit state: State, key: RequestKey, request: [u8], command: Comm
 // A refusal is saved along with its receipt, so a command mustn't edit the State before it fails.
 pub fn run(edit state: State, command: Command) -> Text {
   claim if (old state).is_valid() { succeeds == is_acceptable(old state, command) }
-  claim if succeeds { result == "OK" and is_carried_out(command, old state, state) }
+  claim if succeeds {
+    is_confirmation(result, command, old state, state) and is_carried_out(command, old state, state)
+  }
+
   claim if fails { identical(state, old state) }
   claim if (old state).is_valid() and fails Refusal.clash(day, worker) {
     first_clashes_at(old state, command, none, Clash { day, worker })

@@ -272,6 +272,8 @@ pub fn Room.cancel(edit self, worker: Name) {
 }
 
 pub fn Room.cancel_all(edit self, workers: [Name]) {
+  claim @occupants == (old @occupants).filter(occupant => not workers.has(occupant.worker))
+
   @occupants.retain(occupant => not workers.has(occupant.worker))
 }
 
