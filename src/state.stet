@@ -588,11 +588,7 @@ proof fn only_those_are_canceled(was: State, now: State, canceled: [Booking], bo
     if booking.names(name) {
       is_in(canceled, name, booking.worker) == canceled.has(booking)
     }
-  } by {
-    worker_and_room_pick_one_booking(was, name, booking)
   }
-
-  prove booking.names(booking.first_room)
 }
 
 proof fn canceling_all_keeps_the_rest_whole(was: State, now: State, canceled: [Booking]) {
