@@ -56,6 +56,7 @@ on a network that you trust. IDs, rooms and workers have 1 to 40 letters, digits
 | `REPLAN room= worker= [end=] [EXCEPTION…] [undo-EXCEPTION…]` | Finds the rooms for an amendment, and reserves nothing |
 | `AMEND room= worker= [end=] [EXCEPTION…] [undo-EXCEPTION…] [changes=]` | Changes a booking all at once, if it still fits |
 | `CANCEL room= worker=` | Removes a booking |
+| `PURGE room= before=` | Removes the room's finished bookings, and replies `OK removed=N` |
 | `ROOM room= wing= cleaning=` | Adds a room, or changes one if its occupants still fit |
 | `REMOVE room=` | Removes a room that has no bookings |
 | `ROOMS [after=]`, `SHOW room= [worker=]` | Lists the rooms, or shows a room or a booking |
@@ -85,9 +86,9 @@ have to ascend, and one in the middle of a stay gets `ERR mid_stay`. AMEND repla
 or keeps it if the field is absent, and `changes=none` is the empty list.
 
 Each room counts only the nights slept there, and its own cleaning after them. But every room that a
-booking names holds it, even with no nights there, and AMEND, REPLAN, CANCEL and SHOW reach it
-through any of them. If a booking has changes, SHOW's reply ends with `room=FIRST changes=LIST`, and
-a clash that refuses it ends with `room=ROOM`.
+booking names holds it, even with no nights there, and AMEND, REPLAN, CANCEL, PURGE and SHOW
+reach it through any of them. If a booking has changes, SHOW's reply ends with
+`room=FIRST changes=LIST`, and a clash that refuses it ends with `room=ROOM`.
 
 PLAN and REPLAN use only rooms that could hold the booking: those in its wing that aren't full and
 have no other booking of that worker. In REPLAN, each stay keeps the room that it has for its first
@@ -111,9 +112,15 @@ replies to the last 100,000 commands, even after a restart, and answers a repeat
 So give each new command an ID that the terminal has never used, or it gets an old reply or
 `ERR id_reused`.
 
-**If BOOK gets `ERR full room`, cancel a booking there that has finished, and book again with a new
-ID.** A room holds 100 bookings, and finished ones count until they're canceled. FIND still
-offers such a room if it's free. SHOW lists the room's workers, and gives each one's dates.
+**If BOOK gets `ERR full room`, PURGE that room, and book again with a new ID.** A room holds 100
+bookings, and finished ones count until they're purged or canceled. FIND still offers such a room if
+it's free. SHOW lists the room's workers, and gives each one's dates.
+
+Give PURGE today's date as `before`. A booking has *finished* if its contract's `end` is earlier than
+that date, and so are all of its nights and the cleaning after them. So one with a late trip or extra
+nights to come stays, as does one whose room is still being cleaned. A finished booking goes from all
+of its rooms. If those that would go name more than 200 different rooms, counting this one, the reply
+is `ERR full purge` and none goes, so try an earlier date.
 
 FIND, PLAN and REPLAN are searches. One gets `ERR busy` if it takes over 30 s, or if 256 others are
 under way. Each copy of a search is run, so don't resend one in a hurry. Searches don't hold up
@@ -125,7 +132,7 @@ ten-year 1/1 roster and 100 exceptions in every room, a FIND that has to compare
 to 8 s, and one that clashes early takes 10 ms. A plan always compares every trip, and takes 4 s.
 Fuller rooms take longer: with nine ten-year 1/9 rosters in each, FIND takes 17 s, so a camp within
 these quotas can have searches that always get `ERR busy`. The largest command, an AMEND that gives
-up 100 full rooms for 100 others, takes 0.7 s.
+up 100 full rooms for 100 others, takes 0.7 s, and a PURGE across 200 full rooms about 0.5 s.
 
 ## What's proved
 These hold for all rosters, rooms and commands. `Roster.has_night` defines which nights a roster
@@ -172,6 +179,14 @@ has, and `is_room_on` which room a booking gives for each.
 - A command is run on the camp that the store then saves, in the name of its token's terminal. It
   gets its reply only from a change that has been saved, or else gets `ERR down` (talk.stet).
 
+**Purges** (purge.stet, commands.stet)
+- PURGE removes exactly the room's finished bookings, from all of their rooms. So it never removes or
+  alters a booking whose contract ends on or after its date, or one that the room doesn't hold. Every
+  room stays, with its wing and cleaning time.
+- Whoever needs a room on or after that date, to sleep in it or to have it cleaned, still holds it.
+- The number in the reply is the number of bookings that went. A purge is refused exactly if the room
+  doesn't exist or those bookings name more than 200 rooms, and then it removes none.
+
 **The saved camp** (state.stet). These cover every change that the program saves, so a command that's
 added later has to keep them too.
 - No room has two workers' nights together or too close to clean between, a night worker outside a
@@ -190,9 +205,9 @@ added later has to keep them too.
 
 ### Where the proofs stop
 - They begin once a request has been parsed. Of a reply's text, they cover whether it's `OK`, `FREE`,
-  `PARTIAL`, `PLAN`, `NONE` or `ERR`, and which room, clash and worker a `PARTIAL` gives. They don't
-  cover how a date, a page of rooms, a plan or a `NOFIT` is written or read back, or the date and
-  the names in an `ERR clash`.
+  `PARTIAL`, `PLAN`, `NONE` or `ERR`, which room, clash and worker a `PARTIAL` gives, and PURGE's
+  count. They don't cover how a date, a page of rooms, a plan or a `NOFIT` is written or read back,
+  or the date and the names in an `ERR clash`.
 - They don't say that a request is served. A server that never replied, or always said `ERR busy` or
   `ERR down`, would meet them.
 - They take Stet's libraries at their word: that the store keeps what it has confirmed and runs one
@@ -222,4 +237,5 @@ Rosters, clashes and searches are also compared with a slow model that marks a c
 (model.tests), and the whole server with a plain one (desk.tests), through late copies and power
 failures. test/run.py fills a camp through the built server, and floods it with searches.
 slow/worst_search.sh times the 1/1 searches above, and checks FIND's limit of 30 s. test/changes.py
-moves a booking between 201 rooms, and slow/worst_change.sh does so with all of them full.
+moves a booking between 201 rooms and runs the largest purges, and slow/worst_change.sh does so with
+all of the rooms full.
