@@ -70,9 +70,10 @@
 - REPLAN moves only the stays that no longer fit, so its plan may not have the fewest changes.
 - The server doesn't use today's date. A finished booking stays until it's canceled or purged, and
   counts toward the room's quota and against a longer cleaning time.
-- PURGE takes its date on trust, so one that's in the future removes bookings that are yet to finish.
-- PURGE goes by each room's cleaning time as it is then, after the booking's last night in that room.
-  A booking that it leaves doesn't count toward its 200 rooms.
+- PURGE takes its date on trust, so one that's in the future removes bookings that are yet to
+  finish.
+- PURGE goes by each room's cleaning time as it is then, after the booking's last night in that
+  room. A booking that it leaves doesn't count toward its 200 rooms.
 - To book a partial fit, end the contract by `through`, and also leave out or shorten the extra
   nights and moves that come after it.
 - Among partial fits that are equally long, the later clash wins, and then the first name.

@@ -116,11 +116,11 @@ So give each new command an ID that the terminal has never used, or it gets an o
 bookings, and finished ones count until they're purged or canceled. FIND still offers such a room if
 it's free. SHOW lists the room's workers, and gives each one's dates.
 
-Give PURGE today's date as `before`. A booking has *finished* if its contract's `end` is earlier than
-that date, and so are all of its nights and the cleaning after them. So one with a late trip or extra
-nights to come stays, as does one whose room is still being cleaned. A finished booking goes from all
-of its rooms. If those that would go name more than 200 different rooms, counting this one, the reply
-is `ERR full purge` and none goes, so try an earlier date.
+Give PURGE today's date as `before`. A booking has *finished* if its contract's `end` is earlier
+than that date, and so are all of its nights and the cleaning after them. So one with a late trip or
+extra nights to come stays, as does one whose room is still being cleaned. A finished booking goes
+from all of its rooms. If those that would go name more than 200 different rooms, counting this one,
+the reply is `ERR full purge` and none goes, so try an earlier date.
 
 FIND, PLAN and REPLAN are searches. One gets `ERR busy` if it takes over 30 s, or if 256 others are
 under way. Each copy of a search is run, so don't resend one in a hurry. Searches don't hold up
@@ -180,12 +180,12 @@ has, and `is_room_on` which room a booking gives for each.
   gets its reply only from a change that has been saved, or else gets `ERR down` (talk.stet).
 
 **Purges** (purge.stet, commands.stet)
-- PURGE removes exactly the room's finished bookings, from all of their rooms. So it never removes or
-  alters a booking whose contract ends on or after its date, or one that the room doesn't hold. Every
-  room stays, with its wing and cleaning time.
+- PURGE removes exactly the room's finished bookings, from all of their rooms. So it never removes
+  or alters a booking whose contract ends on or after its date, or one that the room doesn't hold.
+  Every room stays, with its wing and cleaning time.
 - Whoever needs a room on or after that date, to sleep in it or to have it cleaned, still holds it.
-- The number in the reply is the number of bookings that went. A purge is refused exactly if the room
-  doesn't exist or those bookings name more than 200 rooms, and then it removes none.
+- The number in the reply is the number of bookings that went. A purge is refused exactly if the
+  room doesn't exist or those bookings name more than 200 rooms, and then it removes none.
 
 **The saved camp** (state.stet). These cover every change that the program saves, so a command that's
 added later has to keep them too.
