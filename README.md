@@ -141,26 +141,26 @@ has, and `is_room_on` which room a booking gives for each.
 **Searches** (search.stet, queries.stet)
 - FIND finds exactly the rooms, in the wing for that shift, where no night of the stay or its
   cleaning time overlaps another occupant's. It says `FREE` exactly if there's such a room, and
-  `NONE` exactly if the camp has no room in that wing. The pages of a `FREE` are cut from exactly
-  those rooms.
+  `NONE` exactly if the camp has no room in that wing. Splitting those rooms into pages is only
+  tested.
 - The clash in a `PARTIAL` is real, is with the worker that's named, and is the earliest in the room
   that's named. No other room that clashes lets the worker stay longer.
-- A search reads the saved camp, and one that doesn't finish says `ERR busy`. ROOMS and SHOW never
-  do. A search is only answered from a slot, and there are fewer slots than places for requests
-  (talk.stet, main.stet).
-- Comparing a roster with a room always ends, and never panics.
+- A search reads the saved camp, and one that runs out of time says `ERR busy` and gives no answer.
+  The limit on searches at once is lower than the limit on all requests (talk.stet, main.stet).
+- FIND's comparison of a roster with a room always ends, and never panics.
 
 **Plans** (plan.stet, queries.stet)
 - A plan from PLAN fits the camp that it was made for, so BOOK accepts it there. So does AMEND, for
   a plan from REPLAN and the same amendment.
 - If there's any way to book PLAN's request, PLAN finds one, and no way has fewer changes. It says
   `NONE` exactly if no room could hold the booking.
-- The stay in a `NOFIT` is one of the roster's, and is the earliest that fits no such room.
+- The stay in a `NOFIT` is the roster's earliest that fits none of the rooms that could hold the
+  booking.
 
 **Changes of room** (booking.stet)
 - Each night of a booking is held in exactly one of its rooms, which is the one that its changes
   give, and no room holds any other night for it. No stay is split between rooms.
-- Changes are accepted for a roster exactly if none of them falls in the middle of a stay.
+- Up to 100 changes, in order of date, suit a roster exactly if none falls in the middle of a stay.
 - An amendment keeps the first room, and keeps the changes unless it gives others.
 
 **Rosters** (roster.stet)
@@ -174,15 +174,15 @@ has, and `is_room_on` which room a booking gives for each.
 - A new command gets `OK` exactly if it fits all of its rooms and the quotas. It has then had its
   whole effect on each of those rooms, and none on any other. A refused one changes no room.
 - A clash that refuses a booking, an amendment or a longer cleaning time is real, and is the
-  earliest in any of its rooms. It names its room exactly if it refuses a booking with changes.
+  earliest in any of its rooms. Writing it into the `ERR clash` is only tested.
 - A repeat of a command that's remembered changes nothing, and gets the first reply.
-- A command is run on the camp that the store then saves, in the name of its token's terminal. It
-  gets its reply only from a change that has been saved, or else gets `ERR down` (talk.stet).
+- A command is answered only once it has been saved, or else gets `ERR down`. It's remembered under
+  the terminal whose token it has (talk.stet).
 
 **Purges** (purge.stet, commands.stet)
-- PURGE removes exactly the room's finished bookings, from all of their rooms. So it never removes
-  or alters a booking whose contract ends on or after its date, or one that the room doesn't hold.
-  Every room stays, with its wing and cleaning time.
+- PURGE removes exactly the room's bookings whose contract, nights and cleaning all end before its
+  date, and removes them from all of their rooms. It alters no other booking, and every room stays,
+  with its wing and cleaning time.
 - Whoever needs a room on or after that date, to sleep in it or to have it cleaned, still holds it.
 - The number in the reply is the number of bookings that went. A purge is refused exactly if the
   room doesn't exist or those bookings name more than 200 rooms, and then it removes none.
@@ -204,10 +204,14 @@ added later has to keep them too.
   least 16 bytes and no spaces. Finding them is only tested.
 
 ### Where the proofs stop
-- They begin once a request has been parsed. Of a reply's text, they cover whether it's `OK`, `FREE`,
-  `PARTIAL`, `PLAN`, `NONE` or `ERR`, which room, clash and worker a `PARTIAL` gives, and PURGE's
-  count. They don't cover how a date, a page of rooms, a plan or a `NOFIT` is written or read back,
-  or the date and the names in an `ERR clash`.
+- They're about the bookings as they stand, since the server doesn't know today's date. If CANCEL or
+  AMEND takes away nights that were already slept, the cleaning after them goes too, and the room
+  can be offered at once. Following a plan from REPLAN can do that, by moving a stay that has begun.
+  And a PURGE with a date in the future removes bookings that are still in use.
+- They begin once a request has been parsed. Of a reply's text, they cover whether a command gets
+  `OK`, PURGE's count, whether a search's answer is `FREE`, `PARTIAL`, `PLAN` or `NONE`, and which
+  room, clash and worker a `PARTIAL` gives. The rest is only tested: how a date, a page of rooms, a
+  plan or a `NOFIT` is written or read back, any `ERR`'s text, and all that ROOMS and SHOW say.
 - They don't say that a request is served. A server that never replied, or always said `ERR busy` or
   `ERR down`, would meet them.
 - They take Stet's libraries at their word: that the store keeps what it has confirmed and runs one
@@ -215,8 +219,8 @@ added later has to keep them too.
   request's SHA-256.
 - The saved camp's rules are proved from an empty camp onward, and aren't checked again as the
   server runs. So they don't cover a data folder that some other program wrote.
-- Apart from comparing a roster with a room, they say nothing of a request that panics or never
-  ends. That gets no reply.
+- Apart from FIND's comparison with each room, they don't rule out a request that panics or never
+  ends, which gets no reply.
 
 ## What's only tested
 - Reading requests and writing replies, including dates, pages, `through`, the breaking of ties,
