@@ -1,4 +1,4 @@
-import ./camp { camp_after, send }
+import ./camp { camp_after, expect_replies, send }
 
 const ann = "shift=day cycle=8/6 start=2027-03-01 end=2027-12-31"
 
@@ -143,4 +143,51 @@ test "a late copy isn't run while it's among the last 100,000 commands" {
   // The next command pushes out the first receipt, so the receipts don't grow without limit.
   expect send_once(edit state, "last", "REMOVE room=A1") == "OK"
   expect send_once(edit state, "first", booking) == "ERR no_such_room"
+}
+
+// ## Slept nights
+
+test "a stay that has begun keeps its room and its cleaning, if the desk gives today's date" {
+  var state = camp_after([
+    "ROOM room=A wing=ordinary cleaning=2",
+    "ROOM room=B wing=ordinary cleaning=2",
+    "BOOK room=A worker=ann shift=day cycle=8/6 start=2027-01-04 end=2027-01-11",
+    "BOOK room=A worker=bob shift=day cycle=1/0 start=2027-01-14 end=2027-01-16",
+  ])
+  longer = "room=A worker=ann extra=2027-01-12..2027-01-12"
+  expect_replies(edit state, [
+    ("REPLAN {longer} today=2027-01-09", "ERR slept date=2027-01-04"),
+    ("REPLAN {longer} today=2027-01-04", "PLAN room=A changes=2027-01-04:B"),
+    ("AMEND {longer} changes=2027-01-04:B today=2027-01-09", "ERR slept date=2027-01-04"),
+    ("AMEND {longer} changes=2027-01-09:B today=2027-01-09", "ERR mid_stay date=2027-01-09"),
+    ("CANCEL room=A worker=ann today=2027-01-09", "ERR slept date=2027-01-04"),
+    ("AMEND room=A worker=ann end=2027-01-06 today=2027-01-09", "ERR slept date=2027-01-07"),
+    ("AMEND room=A worker=ann end=2027-01-08 today=2027-01-09", "OK"),
+    ("FIND shift=day cycle=1/0 start=2027-01-09 end=2027-01-09", "FREE count=1 rooms=B"),
+    ("CANCEL room=A worker=bob today=2027-01-14", "OK"),
+    ("CANCEL room=A worker=ann today=2027-02-30", "ERR bad today"),
+    ("CANCEL room=A worker=ann", "OK"),
+  ])
+}
+
+test "later stays can still move, and slept nights are kept through any of a booking's rooms" {
+  var state = camp_after([
+    "ROOM room=A wing=ordinary cleaning=0",
+    "ROOM room=B wing=ordinary cleaning=0",
+    "BOOK room=A worker=ann shift=day cycle=7/7 start=2027-03-01 end=2027-06-30",
+    "BOOK room=A worker=bob shift=day cycle=7/7 start=2027-03-08 end=2027-06-30",
+  ])
+  late = "room=A worker=ann move=2027-03-15:2027-03-17..2027-03-23"
+  changes = "changes=2027-03-17:B,2027-03-29:A"
+  expect_replies(edit state, [
+    ("REPLAN {late} today=2027-03-15", "PLAN room=A {changes}"),
+    ("AMEND {late} {changes} today=2027-03-16", "ERR slept date=2027-03-15"),
+    ("AMEND {late} {changes} today=2027-03-15", "OK"),
+    ("AMEND room=B worker=ann leave=2027-03-20..2027-03-20 today=2027-03-21", "ERR contradiction"),
+    (
+      "AMEND room=B worker=ann leave=2027-03-30..2027-04-04 today=2027-03-31",
+      "ERR slept date=2027-03-30",
+    ),
+    ("CANCEL room=B worker=ann today=2027-03-10", "ERR slept date=2027-03-01"),
+  ])
 }
