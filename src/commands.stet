@@ -1,4 +1,5 @@
 // The requests that change the camp.
+import ./dates { Day }
 import ./names { Name }
 import ./protocol { Command }
 import ./receipts { RequestKey }
@@ -16,11 +17,11 @@ pub spec fn is_acceptable(state: State, command: Command) -> Bool {
     }
     :remove_room(name) => state.rooms.row(name) is some(room) and room.occupants.is_empty()
     :book(booking) => state.can_book(booking)
-    :amend(name, worker, amendment, changes) => state.booking(name, worker) returns was
+    :amend(name, worker, amendment, changes, _) => state.booking(name, worker) returns was
       and was.amended(amendment, changes) returns now
       and state.without(was) returns rest
       and rest.can_book(now)
-    :cancel(name, worker) => state.rooms.row(name) is some(room)
+    :cancel(name, worker, _) => state.rooms.row(name) is some(room)
       and any occupant in room.occupants { occupant.worker == worker }
     :purge(name, today) => state.can_purge(name, today)
   }
@@ -38,12 +39,12 @@ pub spec fn is_carried_out(command: Command, before: State, after: State) -> Boo
       and after.rooms.row(name) is none
       and differ_only_in(name, before, after)
     :book(booking) => after.is_booked(before, booking)
-    :amend(name, worker, amendment, changes) => before.booking(name, worker) returns was
+    :amend(name, worker, amendment, changes, _) => before.booking(name, worker) returns was
       and was.amended(amendment, changes) returns now
       and before.without(was) returns rest
       and rest.is_canceled(before, was)
       and after.is_booked(rest, now)
-    :cancel(name, worker) =>
+    :cancel(name, worker, _) =>
       before.booking(name, worker) returns was and after.is_canceled(before, was)
     :purge(name, today) => after.is_purged(before, name, today)
   }
@@ -74,11 +75,11 @@ pub spec fn first_clashes_at(state: State, command: Command, place: Name?, first
       and state.rooms.row(name) is some(room)
       and room.would_first_overlap(cleaning, first.day)
     :book(booking) => state.has_first_clash(booking, place, first)
-    :amend(name, worker, amendment, changes) => state.booking(name, worker) returns was
+    :amend(name, worker, amendment, changes, _) => state.booking(name, worker) returns was
       and was.amended(amendment, changes) returns now
       and state.without(was) returns rest
       and rest.has_first_clash(now, place, first)
-    :remove_room(_) | :cancel(_, _) | :purge(_, _) => false
+    :remove_room(_) | :cancel(_, _, _) | :purge(_, _) => false
   }
 }
 
@@ -133,6 +134,16 @@ pub fn run(edit state: State, command: Command) -> Text {
     first_clashes_at(old state, command, room, Clash { day, worker })
   }
 
+  // Whoever slept in a room before the desk's date still has that night there, and so its cleaning.
+  claim if (old state).is_valid()
+      and command is :amend(_, _, _, _, some(today)) | :cancel(_, _, some(today)) {
+    every name: Name, worker: Name, night: Day {
+      if night < today and (old state).has_night(name, worker, night) {
+        state.has_night(name, worker, night)
+      }
+    }
+  }
+
   claim identical(state.receipts, old state.receipts)
   claim if (old state).is_valid() { state.is_valid() }
 
@@ -140,11 +151,11 @@ pub fn run(edit state: State, command: Command) -> Text {
     :set_up_room(name, wing, cleaning) => state.set_up_room(name, wing, cleaning)
     :remove_room(name) => state.remove_room(name)
     :book(booking) => state.book(booking)
-    :amend(name, worker, amendment, changes) => {
+    :amend(name, worker, amendment, changes, _) => {
       was = state.booking(name, worker)
       state.replace(was, was.amended(amendment, changes))
     }
-    :cancel(name, worker) => state = state.without(state.booking(name, worker))
+    :cancel(name, worker, _) => state = state.without(state.booking(name, worker))
     :purge(name, today) => return "OK removed={state.purge(name, today)}"
   }
 

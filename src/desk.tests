@@ -18,14 +18,16 @@ pub type Step =
   | remove(Door)
   | book(Door, Worker, is_night: Bool, Sample, Switches)
   // The booking gets this length, and these exceptions in place of its own.
-  | amend(Door, Worker, length: SmallDay, wishes: [SampleException; 4], Switches?)
-  | cancel(Door, Worker)
+  | amend(Door, Worker, length: SmallDay, wishes: [SampleException; 4], Switches?, today: SmallDay?)
+  | cancel(Door, Worker, today: SmallDay?)
   | purge(Door, Today)
   | find(is_night: Bool, Sample)
   | plan(Worker, is_night: Bool, Sample)
-  | replan(Door, Worker, length: SmallDay, wishes: [SampleException; 4])
+  | replan(Door, Worker, length: SmallDay, wishes: [SampleException; 4], today: SmallDay?)
 
-pub fn Step.is_search(self) -> Bool { self is :find(_, _) | :plan(_, _, _) | :replan(_, _, _, _) }
+pub fn Step.is_search(self) -> Bool {
+  self is :find(_, _) | :plan(_, _, _) | :replan(_, _, _, _, _)
+}
 
 data Setup { is_quiet: Bool, cleaning: Int }
 data Booking { door: Door, worker: Worker, sample: Sample, switches: List<(Int, Door)> }
@@ -63,6 +65,19 @@ fn Booking.nights_in(self, door: Door) -> List<Bool> {
   List.filled_by(nights.size, day => nights[day] and @door_on(day) == door)
 }
 
+// The refusal for the first night before today that `now` wouldn't have in the same room.
+fn Booking.slept_refusal(self, now: Booking?, today: SmallDay?) -> Text? {
+  nights = @sample.nights()
+  for day in 0..try today {
+    door = @door_on(day)
+    if nights[day] and not (now is some(kept) and kept.nights_in(door)[day]) {
+      return "ERR slept date={date(day)}"
+    }
+  }
+
+  none
+}
+
 // ## Requests
 
 fn date(day: Int) -> Text { "{time.Date.from_day_number(day)}" }
@@ -92,6 +107,8 @@ fn changes_field(switches: [(Int, Door)]) -> Text {
   if switches.is_empty() { return "changes=none" }
   "changes={switches.map(((day, door)) => "{date(day)}:{door.name}").join(",")}"
 }
+
+fn today_field(today: SmallDay?) -> Text { today.map(day => "today={date(day)}") else "" }
 
 // Names only what differs.
 fn differences(was: Sample, now: Sample) -> Text {
@@ -129,15 +146,17 @@ pub fn Desk.request(self, step: Step) -> Text {
       changes = if switches.is_empty() { "" } else { changes_field(in_order(switches)) }
       "BOOK room={door.name} worker={worker.name} {stay(is_night, sample)} {changes}"
     }
-    :amend(door, worker, length, wishes, switches) => {
+    :amend(door, worker, length, wishes, switches, today) => {
       changes = switches.map(given => changes_field(in_order(given))) else ""
-      "AMEND {@amendment(door, worker, length, wishes)} {changes}"
+      "AMEND {@amendment(door, worker, length, wishes)} {changes} {today_field(today)}"
     }
-    :cancel(door, worker) => "CANCEL room={door.name} worker={worker.name}"
+    :cancel(door, worker, today) =>
+      "CANCEL room={door.name} worker={worker.name} {today_field(today)}"
     :purge(door, today) => "PURGE room={door.name} before={date(today)}"
     :find(is_night, sample) => "FIND {stay(is_night, sample)}"
     :plan(worker, is_night, sample) => "PLAN worker={worker.name} {stay(is_night, sample)}"
-    :replan(door, worker, length, wishes) => "REPLAN {@amendment(door, worker, length, wishes)}"
+    :replan(door, worker, length, wishes, today) =>
+      "REPLAN {@amendment(door, worker, length, wishes)} {today_field(today)}"
   }
 }
 
@@ -171,14 +190,14 @@ pub fn Desk.take_step(edit self, step: Step) -> List<Text> {
     :book(door, worker, is_night, sample, switches) => [
       @book(Booking { door, worker, sample, switches: in_order(switches) }, is_night),
     ]
-    :amend(door, worker, length, wishes, switches) => [
-      @amend(door, worker, length, wishes, switches),
+    :amend(door, worker, length, wishes, switches, today) => [
+      @amend(door, worker, length, wishes, switches, today),
     ]
-    :cancel(door, worker) => [@cancel(door, worker)]
+    :cancel(door, worker, today) => [@cancel(door, worker, today)]
     :purge(door, today) => [@purge(door, today)]
     :find(is_night, sample) => [@find(is_night, sample.nights())]
-    :plan(worker, is_night, sample) => [@plan(worker, is_night, sample.nights(), none)]
-    :replan(door, worker, length, wishes) => [@replan(door, worker, length, wishes)]
+    :plan(worker, is_night, sample) => [@plan(worker, is_night, sample, none, none)]
+    :replan(door, worker, length, wishes, today) => [@replan(door, worker, length, wishes, today)]
   }
 }
 
@@ -241,23 +260,29 @@ fn Desk.amend(
   length: SmallDay,
   wishes: [SampleException; 4],
   switches: Switches?,
+  today: SmallDay?,
 ) -> Text {
   room = @rooms.get(door) else return "ERR no_such_room"
-  was = @bookings.remove(@booking(door, worker) else return "ERR not_booked")
+  var changed = copy self
+  was = changed.bookings.remove(@booking(door, worker) else return "ERR not_booked")
   now = Booking {
     ..was,
     sample: Sample { ..was.sample, length, wishes },
     switches: switches.map(given => in_order(given)) else was.switches,
   }
 
-  reply = @book(now, room.is_quiet)
-  if reply != "OK" { @bookings.push(was) }
-  reply
+  reply = changed.book(now, room.is_quiet)
+  if reply != "OK" { return reply }
+  if was.slept_refusal(now, today) is some(refusal) { return refusal }
+  self = changed
+  "OK"
 }
 
-fn Desk.cancel(edit self, door: Door, worker: Worker) -> Text {
+fn Desk.cancel(edit self, door: Door, worker: Worker, today: SmallDay?) -> Text {
   if not @rooms.has(door) { return "ERR no_such_room" }
-  _ = @bookings.remove(@booking(door, worker) else return "ERR not_booked")
+  at = @booking(door, worker) else return "ERR not_booked"
+  if @bookings[at].slept_refusal(none, today) is some(refusal) { return refusal }
+  _ = @bookings.remove(at)
   "OK"
 }
 
@@ -309,12 +334,19 @@ fn Desk.fits(self, door: Door, run: (Int, Int)) -> Bool {
   first_clash(nights, @guests(door), @rooms[door].cleaning) is none
 }
 
-fn Desk.plan(self, worker: Worker, is_night: Bool, nights: [Bool], was: Booking?) -> Text {
+fn Desk.plan(
+  self,
+  worker: Worker,
+  is_night: Bool,
+  sample: Sample,
+  was: Booking?,
+  today: SmallDay?,
+) -> Text {
   doors = Door.all.filter(
     door => @rooms.get(door)?.is_quiet == is_night and @booking(door, worker) is none
   )
   if doors.is_empty() { return "NONE" }
-  stays = model.stays(nights)
+  stays = model.stays(sample.nights())
   if stays.first_where(run => not doors.any(door => @fits(door, run))) is some((first, last)) {
     return "NOFIT nights={date(first)}..{date(last)}"
   }
@@ -350,6 +382,8 @@ fn Desk.plan(self, worker: Worker, is_night: Bool, nights: [Bool], was: Booking?
     current = door
   }
 
+  now = Booking { door: first_door, worker, sample, switches }
+  if was is some(booking) and booking.slept_refusal(now, today) is some(refusal) { return refusal }
   "PLAN room={first_door.name} {changes_field(switches)}"
 }
 
@@ -359,11 +393,12 @@ fn Desk.replan(
   worker: Worker,
   length: SmallDay,
   wishes: [SampleException; 4],
+  today: SmallDay?,
 ) -> Text {
   room = @rooms.get(door) else return "ERR no_such_room"
   var rest = copy self
   was = rest.bookings.remove(@booking(door, worker) else return "ERR not_booked")
-  rest.plan(worker, room.is_quiet, Sample { ..was.sample, length, wishes }.nights(), was)
+  rest.plan(worker, room.is_quiet, Sample { ..was.sample, length, wishes }, was, today)
 }
 
 // Books a day worker with a plan's `room=FIRST changes=LIST`, and returns the first room.

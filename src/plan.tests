@@ -138,6 +138,7 @@ test "a plan is the model's, has the fewest changes, and is accepted when it's s
   visits: [(SmallDay, SmallDay); 6],
   cycle: (Tiny, Tiny),
   wishes: [[SampleException; 4]; 3],
+  today: SmallDay,
 ) {
   var state = State.new(), expected = Desk.new()
   for i, door in Door.all {
@@ -168,10 +169,15 @@ test "a plan is the model's, has the fewest changes, and is accepted when it's s
   first_door = expected.book_plan(:cy, sample, rooms)
 
   for later in wishes[1..] {
-    amendment = expected.request(:replan(first_door, :cy, 40, later))
-    found = agreed_reply(edit state, edit expected, :replan(first_door, :cy, 40, later))
-    changes = found.strip_prefix("PLAN room={first_door.name} ") else continue
-    var amended = copy state
-    expect send(edit amended, "{amendment.replace("REPLAN", "AMEND")} {changes}") == "OK"
+    expect_replan_agrees(copy state, copy expected, :replan(first_door, :cy, 40, later, none))
+    expect_replan_agrees(copy state, copy expected, :replan(first_door, :cy, 40, later, today))
   }
+}
+
+// If there's a plan, AMEND has to accept it.
+fn expect_replan_agrees(take state: State, take expected: Desk, step: Step) {
+  amendment = expected.request(step).replace("REPLAN", "AMEND")
+  reply = agreed_reply(edit state, edit expected, step)
+  changes = reply.cut_text(" changes=").1 else return
+  expect send(edit state, "{amendment} changes={changes}") == "OK"
 }

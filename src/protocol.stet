@@ -13,7 +13,7 @@ pub type Request = query(Query) | command(Command)
 pub type Query =
   | find(shift: Shift, roster: Roster, after: Name?)
   | plan(worker: Name, shift: Shift, roster: Roster)
-  | replan(room: Name, worker: Name, amendment: Amendment)
+  | replan(room: Name, worker: Name, amendment: Amendment, today: Day?)
   | list_rooms(after: Name?)
   | show_room(room: Name)
   | show_booking(room: Name, worker: Name)
@@ -21,18 +21,18 @@ pub type Query =
 // A search reads every room, so it can be slow.
 pub fn Query.is_search(self) -> Bool {
   match self {
-    :find(_, _, _) | :plan(_, _, _) | :replan(_, _, _) => true
+    :find(_, _, _) | :plan(_, _, _) | :replan(_, _, _, _) => true
     :list_rooms(_) | :show_room(_) | :show_booking(_, _) => false
   }
 }
 
-// A command changes the camp.
+// A command changes the camp. If it gives `today`, the booking's earlier nights were slept.
 pub type Command =
   | set_up_room(room: Name, wing: Wing, cleaning: CleaningDays)
   | remove_room(room: Name)
   | book(Booking)
-  | amend(room: Name, worker: Name, amendment: Amendment, changes: Changes?)
-  | cancel(room: Name, worker: Name)
+  | amend(room: Name, worker: Name, amendment: Amendment, changes: Changes?, today: Day?)
+  | cancel(room: Name, worker: Name, today: Day?)
   | purge(room: Name, before: Day)
 
 pub fn parse(text: [u8]) -> Request {
@@ -50,8 +50,14 @@ fn read_request(verb: Str, edit fields: Fields) -> Request {
       :query(:find(read_shift(edit fields), read_roster(edit fields), read_after(edit fields)))
     "PLAN" =>
       :query(:plan(fields.name("worker"), read_shift(edit fields), read_roster(edit fields)))
-    "REPLAN" =>
-      :query(:replan(fields.name("room"), fields.name("worker"), read_amendment(edit fields)))
+    "REPLAN" => :query(
+      :replan(
+        fields.name("room"),
+        fields.name("worker"),
+        read_amendment(edit fields),
+        read_today(edit fields),
+      )
+    )
     "ROOMS" => :query(:list_rooms(read_after(edit fields)))
     "SHOW" => {
       room = fields.name("room")
@@ -87,14 +93,17 @@ fn read_command(verb: Str, edit fields: Fields) -> Command {
       fields.name("worker"),
       read_amendment(edit fields),
       read_changes(edit fields),
+      read_today(edit fields),
     )
-    "CANCEL" => :cancel(fields.name("room"), fields.name("worker"))
+    "CANCEL" => :cancel(fields.name("room"), fields.name("worker"), read_today(edit fields))
     "PURGE" => :purge(fields.name("room"), fields.required("before", dates.parse))
     else => fail Refusal.unknown_command
   }
 }
 
 fn read_after(edit fields: Fields) -> Name? { fields.optional("after", text => Name.of(text)) }
+
+fn read_today(edit fields: Fields) -> Day? { fields.optional("today", dates.parse) }
 
 fn read_shift(edit fields: Fields) -> Shift {
   fields.required("shift", text => Shift.from_name(text))

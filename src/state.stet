@@ -88,6 +88,13 @@ pub spec fn State.has_booking(self, booking: Booking) -> Bool {
       or identical(@with_changes.row((booking.first_room, booking.worker)), some(booking)))
 }
 
+// That room keeps that night for the worker.
+pub spec fn State.has_night(self, name: Name, worker: Name, night: Day) -> Bool {
+  @rooms.row(name) is some(room) and any occupant in room.occupants {
+    occupant.worker == worker and occupant.nights().has_night(night)
+  }
+}
+
 pub spec fn State.has_same_camp(self, other: State) -> Bool {
   identical(@rooms, other.rooms) and identical(@with_changes, other.with_changes)
 }

@@ -1,7 +1,7 @@
 // Bookings that use several rooms, and purges.
 import ./camp { camp_after, expect_replies, late_trip, send }
 import ./desk { Desk, Door, Step, Switches, Today, Worker }
-import ./model { Sample, SmallCleaning }
+import ./model { Sample, SampleException, SmallCleaning, SmallDay }
 
 const ann = "shift=day cycle=7/7 start=2027-03-01 end=2027-04-04"
 const dee = "worker=dee shift=day cycle=2/5 start=2027-05-03 end=2027-05-25"
@@ -174,6 +174,25 @@ fn expect_model_agrees(
     expect Set.of(send(edit state, request).words().map(word => Text(word)))
       == Set.of(reply.words().map(word => Text(word)))
   }
+}
+
+// Steps that are drawn freely seldom change a booking that exists, so each of these does.
+test "the earliest slept night that a change would lose is the plain model's" (
+  bookings: [(Door, Worker, Sample, Switches); 8],
+  length: SmallDay,
+  wishes: [SampleException; 4],
+  switches: Switches?,
+  today: SmallDay,
+) {
+  var steps = List<Step>()
+  for (door, worker, sample, _) in bookings {
+    steps.push(:replan(door, worker, length, wishes, today))
+    steps.push(:amend(door, worker, sample.length, sample.wishes, switches, today))
+    steps.push(:amend(door, worker, length, wishes, none, today))
+    steps.push(:cancel(door, worker, today))
+  }
+
+  expect_model_agrees([0, 1, 2], bookings, steps)
 }
 
 // ## Purging

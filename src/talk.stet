@@ -101,18 +101,18 @@ fn answer(key: RequestKey, body: [u8]) -> Text {
 fn run_query(query: Query) -> Text {
   // A search that didn't finish is never passed off as an answer, and a lookup always finishes.
   claim if succeeds {
-    (query is :find(_, _, _) | :plan(_, _, _) | :replan(_, _, _) and result == "ERR busy")
+    (query is :find(_, _, _) | :plan(_, _, _) | :replan(_, _, _, _) and result == "ERR busy")
       or any queries.run(_, asked) returned reply { asked == query and reply == result }
   }
 
   // FIND is never refused, and a search is only answered from one of the slots for searches.
   claim if query is :find(_, _, _) { succeeds }
-  claim if succeeds and query is :find(_, _, _) | :plan(_, _, _) | :replan(_, _, _) {
+  claim if succeeds and query is :find(_, _, _) | :plan(_, _, _) | :replan(_, _, _, _) {
     result == "ERR busy"
       or any slots.try_run<Text>(_, _, _) returned some(reply) { reply == result }
   }
 
-  claim if fails and query is :plan(_, _, _) | :replan(_, _, _) { slots.try_run failed _ }
+  claim if fails and query is :plan(_, _, _) | :replan(_, _, _, _) { slots.try_run failed _ }
 
   // The camp that's read is the saved one.
   claim before queries.run(camp, _) {
