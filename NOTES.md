@@ -26,12 +26,13 @@
     token.
 12. A start that's refused gives away no token, and leaves the camp's data as it was.
 13. Each night of a booking is held in exactly one room, and no stay is split between rooms.
-14. A plan that's sent back to an unchanged camp is accepted, and no way to book PLAN's request has
-    fewer changes.
+14. A plan that's sent back to an unchanged camp, with the same `today`, is accepted. No way to book
+    PLAN's request has fewer changes.
 15. PURGE never removes or alters a booking whose contract ends on or after its date, or one that
     the room doesn't hold.
 16. The number in PURGE's reply is exactly the number of bookings that went, and a refused PURGE
     removes none.
+17. With `today=`, no slept night leaves its room.
 
 ## Other rules
 - Eight days on is eight nights, and the contract's end is the last night that the cycle can claim.
@@ -67,6 +68,9 @@
   `clash`, `full room`. AMEND finds the booking and amends its roster before it looks for
   `mid_stay`.
 - A clash that refuses ROOM never ends with `room=`, even if it's between bookings with changes.
+- `today` is taken on trust, and only protects the nights that a booking already has. An AMEND may
+  still add nights before it.
+- REPLAN says `NOFIT` or `ERR full changes` ahead of `ERR slept`, since it then has no plan.
 - REPLAN moves only the stays that no longer fit, so its plan may not have the fewest changes.
 - The server doesn't use today's date. A finished booking stays until it's canceled or purged, and
   counts toward the room's quota and against a longer cleaning time.

@@ -53,9 +53,9 @@ on a network that you trust. IDs, rooms and workers have 1 to 40 letters, digits
 | `FIND shift= ROSTER [after=]` | Searches the camp, and reserves nothing |
 | `PLAN worker= shift= ROSTER` | Finds a room for each stay of a new booking, and reserves nothing |
 | `BOOK room= worker= shift= ROSTER [changes=]` | Gives a worker the room or rooms, if they fit throughout |
-| `REPLAN room= worker= [end=] [EXCEPTION…] [undo-EXCEPTION…]` | Finds the rooms for an amendment, and reserves nothing |
-| `AMEND room= worker= [end=] [EXCEPTION…] [undo-EXCEPTION…] [changes=]` | Changes a booking all at once, if it still fits |
-| `CANCEL room= worker=` | Removes a booking |
+| `REPLAN room= worker= [end=] [EXCEPTION…] [undo-EXCEPTION…] [today=]` | Finds the rooms for an amendment, and reserves nothing |
+| `AMEND room= worker= [end=] [EXCEPTION…] [undo-EXCEPTION…] [changes=] [today=]` | Changes a booking all at once, if it still fits |
+| `CANCEL room= worker= [today=]` | Removes a booking |
 | `PURGE room= before=` | Removes the room's finished bookings, and replies `OK removed=N` |
 | `ROOM room= wing= cleaning=` | Adds a room, or changes one if its occupants still fit |
 | `REMOVE room=` | Removes a room that has no bookings |
@@ -112,6 +112,17 @@ replies to the last 100,000 commands, even after a restart, and answers a repeat
 So give each new command an ID that the terminal has never used, or it gets an old reply or
 `ERR id_reused`.
 
+**Send `today=DATE` with AMEND, REPLAN and CANCEL.** The booking's nights before that date then count
+as slept. A command that would otherwise succeed, but would drop such a night or move it to another
+room, gets `ERR slept date=NIGHT` with the earliest one. REPLAN says the same in place of a plan that
+would. Without the field nothing protects those nights, and the cleaning after them goes when they
+do, so a room that was just slept in can be offered at once. Leave it out only to correct a mistake
+or to cancel a no-show. If you get `ERR slept`:
+- For a worker who's leaving, end the contract with AMEND in place of CANCEL. Give the last night
+  that was slept as `end`, and undo the extra nights and moves that are still to come.
+- For one who's staying on where the room isn't free, leave the booking as it is, and book the
+  further nights separately. PLAN finds another room for them.
+
 **If BOOK gets `ERR full room`, PURGE that room, and book again with a new ID.** A room holds 100
 bookings, and finished ones count until they're purged or canceled. FIND still offers such a room if
 it's free. SHOW lists the room's workers, and gives each one's dates.
@@ -151,7 +162,7 @@ has, and `is_room_on` which room a booking gives for each.
 
 **Plans** (plan.stet, queries.stet)
 - A plan from PLAN fits the camp that it was made for, so BOOK accepts it there. So does AMEND, for
-  a plan from REPLAN and the same amendment.
+  a plan from REPLAN with the same amendment and `today`.
 - If there's any way to book PLAN's request, PLAN finds one, and no way has fewer changes. It says
   `NONE` exactly if no room could hold the booking.
 - The stay in a `NOFIT` is the roster's earliest that fits none of the rooms that could hold the
@@ -163,6 +174,10 @@ has, and `is_room_on` which room a booking gives for each.
 - Up to 100 changes, in order of date, suit a roster exactly if none falls in the middle of a stay.
 - An amendment keeps the first room, and keeps the changes unless it gives others.
 
+**Slept nights** (booking.stet, commands.stet)
+- After an AMEND or a CANCEL with `today`, every night before that date is still held for the same
+  worker in the same room. The night that's found for `ERR slept` is the earliest that would be lost.
+
 **Rosters** (roster.stet)
 - A night that no exception touches follows the cycle from its starting date. An amendment changes
   only the nights that its exceptions name, and those between the old and new ends.
@@ -171,8 +186,9 @@ has, and `is_room_on` which room a booking gives for each.
   names a trip of the contract.
 
 **Commands** (commands.stet, state.stet, room.stet)
-- A new command gets `OK` exactly if it fits all of its rooms and the quotas. It has then had its
-  whole effect on each of those rooms, and none on any other. A refused one changes no room.
+- A new command gets `OK` exactly if it fits all of its rooms and the quotas, and loses no slept
+  night. It has then had its whole effect on each of those rooms, and none on any other. A refused
+  one changes no room.
 - A clash that refuses a booking, an amendment or a longer cleaning time is real, and is the
   earliest in any of its rooms. Writing it into the `ERR clash` is only tested.
 - A repeat of a command that's remembered changes nothing, and gets the first reply.
@@ -204,10 +220,8 @@ added later has to keep them too.
   least 16 bytes and no spaces. Finding them is only tested.
 
 ### Where the proofs stop
-- They're about the bookings as they stand, since the server doesn't know today's date. If CANCEL or
-  AMEND takes away nights that were already slept, the cleaning after them goes too, and the room
-  can be offered at once. Following a plan from REPLAN can do that, by moving a stay that has begun.
-  And a PURGE with a date in the future removes bookings that are still in use.
+- They're about the bookings as they stand, and know that a night was slept only from a request's
+  `today`. A PURGE with a date in the future removes bookings that are still in use.
 - They begin once a request has been parsed. Of a reply's text, they cover whether a command gets
   `OK`, PURGE's count, whether a search's answer is `FREE`, `PARTIAL`, `PLAN` or `NONE`, and which
   room, clash and worker a `PARTIAL` gives. The rest is only tested: how a date, a page of rooms, a
@@ -226,7 +240,7 @@ added later has to keep them too.
 - Reading requests and writing replies, including dates, pages, `through`, the breaking of ties,
   ROOMS and SHOW, and which reason a refusal gives.
 - Which rooms a plan picks among those that fit, that REPLAN leaves a stay in its room if it can,
-  and that it finds a plan whenever it should.
+  that it finds a plan whenever it should, and that it says `ERR slept` only when it should.
 - Which worker is named when a longer cleaning time is refused, which date an `ERR mid_stay` gives,
   and that a reused ID gets `ERR id_reused`.
 - That a terminal with a token is answered, even while searches pile up, and that the token it

@@ -122,6 +122,49 @@ pub fn Booking.amended(self, amendment: Amendment, changes: Changes?) -> Booking
   Booking(@worker, @shift, @roster.amended(amendment), @first_room, changes else @changes)
 }
 
+// ## Slept nights
+
+// Putting `now` in its place would drop that night, or move it to another room. A booking that's
+// canceled has nothing in its place.
+pub spec fn Booking.loses(self, night: Day, now: Booking?) -> Bool {
+  @roster.has_night(night) and not (now is some(kept) and kept.has_night_in(@room_on(night), night))
+}
+
+// Without a date, no night counts as slept.
+pub spec fn Booking.keeps_slept_nights(self, now: Booking?, today: Day?) -> Bool {
+  every night: Day {
+    if today is some(day) and night < day { not @loses(night, now) }
+  }
+}
+
+pub fn Booking.check_slept_nights(self, now: Booking?, today: Day?) {
+  claim succeeds == @keeps_slept_nights(now, today)
+  claim if fails {
+    fails Refusal.slept(night) and @loses(night, now) and @keeps_slept_nights(now, night)
+  }
+
+  day = today else return
+  if @first_lost_night(now) is some(night) and night < day { fail Refusal.slept(night) }
+}
+
+// No stay is split between rooms, so only the ends of each need to be compared.
+fn Booking.first_lost_night(self, now: Booking?) -> Day? {
+  claim if result is some(found) { @loses(found, now) }
+  claim every night: Day {
+    if @loses(night, now) { result is some(found) and found <= night }
+  }
+
+  kept = now else return @roster.first_night()
+  new_stays = kept.roster.stays()
+  for stay in @roster.stays() {
+    same = new_stays.first_where(new => new.first <= stay.first <= new.last) else return stay.first
+    if kept.room_on(stay.first) != @room_on(stay.first) { return stay.first }
+    if same.last < stay.last { return same.last + 1 }
+  }
+
+  none
+}
+
 // ## Its rooms
 
 // Each comes once, in order of name.

@@ -17,12 +17,13 @@ pub spec fn is_acceptable(state: State, command: Command) -> Bool {
     }
     :remove_room(name) => state.rooms.row(name) is some(room) and room.occupants.is_empty()
     :book(booking) => state.can_book(booking)
-    :amend(name, worker, amendment, changes, _) => state.booking(name, worker) returns was
+    :amend(name, worker, amendment, changes, today) => state.booking(name, worker) returns was
       and was.amended(amendment, changes) returns now
       and state.without(was) returns rest
       and rest.can_book(now)
-    :cancel(name, worker, _) => state.rooms.row(name) is some(room)
-      and any occupant in room.occupants { occupant.worker == worker }
+      and was.keeps_slept_nights(now, today)
+    :cancel(name, worker, today) =>
+      state.booking(name, worker) returns was and was.keeps_slept_nights(none, today)
     :purge(name, today) => state.can_purge(name, today)
   }
 }
@@ -151,11 +152,15 @@ pub fn run(edit state: State, command: Command) -> Text {
     :set_up_room(name, wing, cleaning) => state.set_up_room(name, wing, cleaning)
     :remove_room(name) => state.remove_room(name)
     :book(booking) => state.book(booking)
-    :amend(name, worker, amendment, changes, _) => {
+    :amend(name, worker, amendment, changes, today) => {
       was = state.booking(name, worker)
-      state.replace(was, was.amended(amendment, changes))
+      state.replace(was, was.amended(amendment, changes), today)
     }
-    :cancel(name, worker, _) => state = state.without(state.booking(name, worker))
+    :cancel(name, worker, today) => {
+      was = state.booking(name, worker)
+      was.check_slept_nights(none, today)
+      state = state.without(was)
+    }
     :purge(name, today) => return "OK removed={state.purge(name, today)}"
   }
 

@@ -191,3 +191,27 @@ test "later stays can still move, and slept nights are kept through any of a boo
     ("CANCEL room=B worker=ann today=2027-03-10", "ERR slept date=2027-03-01"),
   ])
 }
+
+test "a slept night is found however long the stay, and any other refusal comes first" {
+  var state = camp_after([
+    "ROOM room=A wing=ordinary cleaning=0",
+    "BOOK room=A worker=ann {ann} extra=0000-01-01..9999-12-29",
+    "BOOK room=A worker=bob shift=day cycle=1/0 start=9999-12-31 end=9999-12-31",
+  ])
+  undo = "room=A worker=ann undo-extra=0000-01-01..9999-12-29"
+  expect_replies(edit state, [
+    ("CANCEL room=A worker=ann today=0000-01-02", "ERR slept date=0000-01-01"),
+    ("CANCEL room=A worker=cy today=9999-12-31", "ERR not_booked"),
+    ("AMEND {undo} extra=0000-01-01..9999-12-28 today=9999-12-31", "ERR slept date=9999-12-29"),
+    (
+      "AMEND {undo} extra=9999-12-31..9999-12-31 today=9999-12-31",
+      "ERR clash date=9999-12-31 with=bob",
+    ),
+    (
+      "REPLAN {undo} extra=9999-12-31..9999-12-31 today=9999-12-31",
+      "NOFIT nights=9999-12-31..9999-12-31",
+    ),
+    ("AMEND {undo} extra=0000-01-01..9999-12-30 today=9999-12-31", "OK"),
+    ("CANCEL room=A worker=ann today=0000-01-01", "OK"),
+  ])
+}

@@ -91,14 +91,15 @@ pub fn plan(state: State, worker: Name, shift: Shift, roster: Roster) -> Plan {
   planner.follow(runs, first_room: if runs.first() is some(some(run)) { run.room } else { spare })
 }
 
-// Fails as well if the roster can't be amended. Like AMEND, it works on the camp without the
-// booking, so that the booking is never in its own way.
-pub fn replan(state: State, was: Booking, amendment: Amendment) -> Plan {
-  // **A plan is accepted,** if it's sent back to this camp with the same amendment.
+// Fails as well if the roster can't be amended, or the plan would lose a slept night. Like AMEND,
+// it works on the camp without the booking, so that the booking is never in its own way.
+pub fn replan(state: State, was: Booking, amendment: Amendment, today: Day?) -> Plan {
+  // **A plan is accepted,** if it's sent back to this camp with the same amendment and date.
   claim if succeeds and state.is_valid() and state.has_booking(was) and result is :found(booking) {
     was.amended(amendment, booking.changes) returns now
       and state.without(was) returns rest
       and rest.can_book(now)
+      and was.keeps_slept_nights(now, today)
       and booking.first_room == was.first_room
   }
 
@@ -130,7 +131,9 @@ pub fn replan(state: State, was: Booking, amendment: Amendment) -> Plan {
     }
   }
 
-  planner.follow(planner.runs(planner.kept_rooms(was)), was.first_room)
+  planned = planner.follow(planner.runs(planner.kept_rooms(was)), was.first_room)
+  if planned is :found(now) { was.check_slept_nights(now, today) }
+  planned
 }
 
 fn Planner.first_possible_room(self) -> Name? {

@@ -67,16 +67,16 @@ pub fn run(state: State, query: Query) -> Text {
     }
   }
 
-  claim if succeeds and query is :replan(name, worker, amendment, _) {
-    result == plan_reply(plan.replan(state, state.booking(name, worker), amendment))
+  claim if succeeds and query is :replan(name, worker, amendment, today) {
+    result == plan_reply(plan.replan(state, state.booking(name, worker), amendment, today))
   }
 
   match query {
     :find(shift, roster, after) =>
       found_reply(search.find(state.rooms, shift, roster), roster, after)
     :plan(worker, shift, roster) => plan_reply(plan.plan(state, worker, shift, roster))
-    :replan(name, worker, amendment, _) =>
-      plan_reply(plan.replan(state, state.booking(name, worker), amendment))
+    :replan(name, worker, amendment, today) =>
+      plan_reply(plan.replan(state, state.booking(name, worker), amendment, today))
     :list_rooms(after) => "OK {page_of(state.rooms.all().keys(), after)}"
     :show_room(name) => "OK {room_fields(state.room(name))}"
     :show_booking(name, worker) => {

@@ -11,6 +11,7 @@ pub type Refusal =
   | contradiction         // Leave overlaps nights that were added, or a trip is moved twice.
   | no_such_exception
   | mid_stay(day: Day)  // A change of room would split a stay.
+  | slept(night: Day)   // A night that was slept would be dropped, or moved to another room.
   | no_such_room
   | occupied        // The room can't be removed, because it has bookings.
   | already_booked  // The worker has a booking in that room.
@@ -32,6 +33,7 @@ pub fn Refusal.reply(self) -> Text {
     :contradiction => "ERR contradiction"
     :no_such_exception => "ERR no_such_exception"
     :mid_stay(day) => "ERR mid_stay date={dates.text(day)}"
+    :slept(night) => "ERR slept date={dates.text(night)}"
     :no_such_room => "ERR no_such_room"
     :occupied => "ERR occupied"
     :already_booked => "ERR already_booked"

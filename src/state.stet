@@ -355,9 +355,10 @@ proof fn canceling_keeps_the_rest_whole(was: State, now: State, canceled: Bookin
 }
 
 // The new booking has to fit as any other would, since someone else may have taken the nights that
-// the old one had given up.
-pub fn State.replace(edit self, was: Booking, now: Booking) {
+// the old one had given up. Any other refusal comes before that of a slept night.
+pub fn State.replace(edit self, was: Booking, now: Booking, today: Day?) {
   var changed = @without(was)
   changed.book(now)
+  was.check_slept_nights(now, today)
   self = changed
 }
