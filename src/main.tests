@@ -2,8 +2,9 @@
 import json
 import shlex
 import tasks
+import time
 import server/scenarios {
-  checkpoint, count_writes_containing, power_loss, start, start_command, send_sigterm,
+  checkpoint, count_writes_containing, move_clock, power_loss, start, start_command, send_sigterm,
   set_disk_fault, udp_connect_to, wait, write_bytes,
 }
 import ./camp
@@ -357,6 +358,48 @@ test "when two purges and an extension meet, the booking is either extended or c
         or replies == ["p1 OK removed=0", "p2 OK removed=1", "r9 ERR not_booked"]
       expect workers_in_room() == ""
     }
+  })
+}
+
+// Sets the server's clock, to a time in UTC.
+fn set_clock(to: Str) {
+  move_clock((time.parse(to) else panic("it's a time")) - Clock.now())
+}
+
+// Sends each request from the desk with an id of its own, and expects its reply.
+fn expect_replies(prefix: Str, exchanges: [(Str, Str)]) {
+  for i, (request, reply) in exchanges {
+    expect ask("desk", "{prefix}{i} {request}") == "{prefix}{i} {reply}"
+  }
+}
+
+test "a purge's date may be at most a day after the server's" {
+  with_server(() => {
+    set_clock(each("2027-01-09T00:00:00Z", "2027-01-09T23:55:00Z"))
+    expect_replies("r", [
+      ("ROOM room=A wing=ordinary cleaning=0", "OK"),
+      ("BOOK room=A worker=cy shift=day cycle=1/0 start=2027-01-01 end=2027-01-09", "OK"),
+      ("BOOK room=A worker=ann shift=day cycle=1/0 start=2027-01-10 end=2027-12-31", "OK"),
+      ("PURGE room=A before=2072-01-09", "ERR future today=2027-01-09"),
+      ("PURGE room=A before=2027-01-11", "ERR future today=2027-01-09"),
+      ("PURGE room=Z before=2072-01-09", "ERR no_such_room"),
+      ("SHOW room=A", "OK wing=ordinary cleaning=0 workers=ann,cy"),
+      ("PURGE room=A before=2027-01-10", "OK removed=1"),
+    ])
+  })
+}
+
+test "a repeat of a purge gets its first reply, whatever the clock says by then" {
+  with_room(() => {
+    set_clock("2027-01-09T12:00:00Z")
+    expect ask("desk", "r1 {book_ann}") == "r1 OK"
+    expect ask("desk", "p1 PURGE room=A1 before=2027-01-09") == "p1 OK removed=0"
+    expect ask("desk", "p2 PURGE room=A1 before=2028-02-01") == "p2 ERR future today=2027-01-09"
+
+    set_clock(each("2026-01-01T12:00:00Z", "2028-02-01T12:00:00Z"))
+    expect ask("desk", "p1 PURGE room=A1 before=2027-01-09") == "p1 OK removed=0"
+    expect ask("desk", "p2 PURGE room=A1 before=2028-02-01") == "p2 ERR future today=2027-01-09"
+    expect workers_in_room() == "ann"
   })
 }
 
