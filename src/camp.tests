@@ -1,17 +1,19 @@
 // Helpers that answer requests from a State, with no disk or network.
 import ./commands
+import ./dates { Day }
 import ./protocol
 import ./queries
 import ./state { State }
 
-pub fn send(edit state: State, request: Str) -> Text {
-  respond(edit state, request) catch refusal { refusal.reply() }
+// Unless the server's date is given, no purge is in its future.
+pub fn send(edit state: State, request: Str, server_date: Day = dates.last_day) -> Text {
+  respond(edit state, request, server_date) catch refusal { refusal.reply() }
 }
 
-fn respond(edit state: State, request: Str) -> Text {
+fn respond(edit state: State, request: Str, server_date: Day) -> Text {
   match protocol.parse(request) {
     :query(query) => queries.run(state, query)
-    :command(command) => commands.run(edit state, command)
+    :command(command) => commands.run(edit state, command, server_date)
   }
 }
 

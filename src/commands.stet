@@ -4,7 +4,7 @@ import ./names { Name }
 import ./protocol { Command }
 import ./receipts { RequestKey }
 import ./refusal { Refusal }
-import ./room { Clash }
+import ./room { Clash, Occupant }
 import ./state { State }
 
 // ## What each command means
@@ -87,7 +87,13 @@ pub spec fn first_clashes_at(state: State, command: Command, place: Name?, first
 // ## Running them
 
 // Returns the reply. `request` is the text that the command was read from.
-pub fn run_once(edit state: State, key: RequestKey, request: [u8], command: Command) -> Text {
+pub fn run_once(
+  edit state: State,
+  key: RequestKey,
+  request: [u8],
+  command: Command,
+  server_date: Day,
+) -> Text {
   spec was = old state
   spec is_new = not was.receipts.knows(key)
 
@@ -114,13 +120,13 @@ pub fn run_once(edit state: State, key: RequestKey, request: [u8], command: Comm
   claim if was.is_valid() { state.is_valid() }
 
   if state.receipts.reply_to_repeat(key, request) is some(reply) { return reply }
-  reply = run(edit state, command) catch refusal { refusal.reply() }
+  reply = run(edit state, command, server_date) catch refusal { refusal.reply() }
   state.receipts.add(key, request, reply)
   reply
 }
 
 // A refusal is saved along with its receipt, so a command mustn't edit the State before it fails.
-pub fn run(edit state: State, command: Command) -> Text {
+pub fn run(edit state: State, command: Command, server_date: Day) -> Text {
   claim if (old state).is_valid() { succeeds == is_acceptable(old state, command) }
   claim if succeeds {
     is_confirmation(result, command, old state, state) and is_carried_out(command, old state, state)
@@ -141,6 +147,15 @@ pub fn run(edit state: State, command: Command) -> Text {
     every name: Name, worker: Name, night: Day {
       if night < today and (old state).has_night(name, worker, night) {
         state.has_night(name, worker, night)
+      }
+    }
+  }
+
+  // Whatever date a purge gives, whoever needs a room after the server's date still holds it.
+  claim if (old state).is_valid() and command is :purge(_, _) {
+    every name: Name, occupant: Occupant, day: Int {
+      if day > server_date and (old state).is_needed_by(name, occupant, day) {
+        state.is_needed_by(name, occupant, day)
       }
     }
   }

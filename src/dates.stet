@@ -9,6 +9,8 @@ pub const last_day: Day = 2_932_896
 
 pub fn parse(date: Str) -> Day? { time.Date.parse(date)?.day_number() }
 
+pub fn in_utc(moment: Moment) -> Day { time.date(moment).day_number() }
+
 pub fn text(day: Day) -> Text { "{time.Date.from_day_number(day)}" }
 
 // Both ends are included.

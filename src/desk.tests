@@ -11,7 +11,9 @@ pub type Worker = ann | bob | cy
 pub type Switches = List<(SmallDay, Door)> where it.size <= 3
 
 // Generated contracts have all ended by the last of these days.
-pub type Today = Int where 0 <= it <= 85
+pub const last_today = 85
+
+pub type Today = Int where 0 <= it <= last_today
 
 pub type Step =
   | set_up(Door, is_quiet: Bool, SmallCleaning)
@@ -35,9 +37,9 @@ data Booking { door: Door, worker: Worker, sample: Sample, switches: List<(Int, 
 // A booking's nights in one room.
 data Guest { worker: Worker, nights: List<Bool> }
 
-pub type Desk { rooms: Map<Door, Setup> = Map(), bookings: List<Booking> = [] }
+pub type Desk { server_date: Today, rooms: Map<Door, Setup> = Map(), bookings: List<Booking> = [] }
 
-pub fn Desk.new() -> Desk { Desk {} }
+pub fn Desk.new(server_date: Today = last_today) -> Desk { Desk { server_date } }
 
 // ## Bookings
 
@@ -288,6 +290,7 @@ fn Desk.cancel(edit self, door: Door, worker: Worker, today: SmallDay?) -> Text 
 
 fn Desk.purge(edit self, door: Door, today: Int) -> Text {
   if not @rooms.has(door) { return "ERR no_such_room" }
+  if today - @server_date >= 2 { return "ERR future today={date(@server_date)}" }
   kept = @bookings.filter(booking => {
     not booking.names(door)
       or booking.sample.start + booking.sample.length >= today

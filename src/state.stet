@@ -95,6 +95,13 @@ pub spec fn State.has_night(self, name: Name, worker: Name, night: Day) -> Bool 
   }
 }
 
+// That room holds the occupant, who sleeps there that night or has it cleaned after them.
+pub spec fn State.is_needed_by(self, name: Name, occupant: Occupant, day: Int) -> Bool {
+  @rooms.row(name) is some(room)
+    and room.occupants.has(occupant)
+    and needs_room(occupant.nights(), room.cleaning, day)
+}
+
 pub spec fn State.has_same_camp(self, other: State) -> Bool {
   identical(@rooms, other.rooms) and identical(@with_changes, other.with_changes)
 }

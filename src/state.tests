@@ -157,16 +157,17 @@ fn expect_model_agrees(
   cleanings: [SmallCleaning; 3],
   bookings: [(Door, Worker, Sample, Switches); 8],
   later: [Step],
+  server_date: Today = desk.last_today,
 ) {
   var steps = List.filled_by(3, i => Step.set_up(Door.all[i], false, cleanings[i]))
   for (door, worker, sample, switches) in bookings {
     steps.push(:book(door, worker, false, sample, switches))
   }
 
-  var state = State.new(), expected = Desk.new()
+  var state = State.new(), expected = Desk.new(server_date)
   steps.extend(later)
   for step in steps {
-    reply = send(edit state, expected.request(step))
+    reply = send(edit state, expected.request(step), server_date)
     expect expected.take_step(step).has(reply)
   }
 
@@ -383,4 +384,13 @@ test "purging a room day after day agrees with the plain model" (
     bookings,
     List.filled_by(last + 1, today => Step.purge(door, today)),
   )
+}
+
+test "a purge with any date agrees with the plain model, on any day" (
+  bookings: [(Door, Worker, Sample, Switches); 8],
+  purges: List<(Door, Today)>,
+  server_date: Today,
+) {
+  steps = purges.map(((door, before)) => Step.purge(door, before))
+  expect_model_agrees([0, 1, 2], bookings, steps, server_date)
 }

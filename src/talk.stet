@@ -8,6 +8,7 @@ import server/rules
 import server/saved_state
 import server/slots
 import ./commands
+import ./dates
 import ./names { Name }
 import ./protocol { Query }
 import ./queries
@@ -59,7 +60,7 @@ fn answer(key: RequestKey, body: [u8]) -> Text {
 
   // That reply is the command's own.
   claim if protocol.parse(body) returns :command(_) {
-    result == "ERR down" or any commands.run_once(_, _, _, _) returned reply { reply == result }
+    result == "ERR down" or any commands.run_once(_, _, _, _, _) returned reply { reply == result }
   }
 
   claim if protocol.parse(body) returns :query(query) {
@@ -67,7 +68,7 @@ fn answer(key: RequestKey, body: [u8]) -> Text {
       or any run_query(asked) returned reply { identical(asked, query) and reply == result }
   }
 
-  claim before commands.run_once(_, given_key, request, command) {
+  claim before commands.run_once(_, given_key, request, command, _) {
     given_key == key
       and request == body
       and protocol.parse(body) returns :command(parsed)
@@ -77,12 +78,12 @@ fn answer(key: RequestKey, body: [u8]) -> Text {
   {
     match protocol.parse(body) {
       :query(query) => run_query(query)
-      :command(command) => database.change(rules.no_caller(), (state, _) => {
+      :command(command) => database.change(rules.no_caller(), (state, tx) => {
         // The command is run on the camp as it is, and what it leaves is what's saved.
-        claim before commands.run_once(camp, _, _, _) { identical(camp, old state) }
-        claim any commands.run_once(camp, _, _, _) returned _ { identical(camp, state) }
+        claim before commands.run_once(camp, _, _, _, _) { identical(camp, old state) }
+        claim any commands.run_once(camp, _, _, _, _) returned _ { identical(camp, state) }
 
-        commands.run_once(edit state, key, body, command)
+        commands.run_once(edit state, key, body, command, dates.in_utc(tx.now))
       })
     }
   } catch e {
