@@ -33,6 +33,7 @@
 16. The number in PURGE's reply is exactly the number of bookings that went, and a refused PURGE
     removes none.
 17. With `today=`, no slept night leaves its room.
+18. PURGE never removes a booking that needs a room after the server's date.
 
 ## Other rules
 - Eight days on is eight nights, and the contract's end is the last night that the cycle can claim.
@@ -72,10 +73,10 @@
   still add nights before it.
 - REPLAN says `NOFIT` or `ERR full changes` ahead of `ERR slept`, since it then has no plan.
 - REPLAN moves only the stays that no longer fit, so its plan may not have the fewest changes.
-- The server doesn't use today's date. A finished booking stays until it's canceled or purged, and
-  counts toward the room's quota and against a longer cleaning time.
-- PURGE takes its date on trust, so one that's in the future removes bookings that are yet to
-  finish.
+- A finished booking stays until it's canceled or purged, and counts toward the room's quota and
+  against a longer cleaning time.
+- PURGE's spare day lets it remove a booking whose last night or cleaning is on the server's date.
+- PURGE's refusal is the first of these that applies: `no_such_room`, `future`, `full purge`.
 - PURGE goes by each room's cleaning time as it is then, after the booking's last night in that
   room. A booking that it leaves doesn't count toward its 200 rooms.
 - To book a partial fit, end the contract by `through`, and also leave out or shorten the extra

@@ -133,6 +133,10 @@ extra nights to come stays, as does one whose room is still being cleaned. A fin
 from all of its rooms. If those that would go name more than 200 different rooms, counting this one,
 the reply is `ERR full purge` and none goes, so try an earlier date.
 
+`before` may be at most one day after the server's own date in UTC, which allows for time zones. A
+later one gets `ERR future today=DATE`, with the server's date, and nothing goes. No other answer
+depends on the server's clock.
+
 FIND, PLAN and REPLAN are searches. One gets `ERR busy` if it takes over 30 s, or if 256 others are
 under way. Each copy of a search is run, so don't resend one in a hurry. Searches don't hold up
 commands, ROOMS or SHOW.
@@ -200,8 +204,11 @@ has, and `is_room_on` which room a booking gives for each.
   date, and removes them from all of their rooms. It alters no other booking, and every room stays,
   with its wing and cleaning time.
 - Whoever needs a room on or after that date, to sleep in it or to have it cleaned, still holds it.
+  So does whoever needs one after the server's date, whatever date PURGE gives. Reading the server's
+  date from its clock is only tested.
 - The number in the reply is the number of bookings that went. A purge is refused exactly if the
-  room doesn't exist or those bookings name more than 200 rooms, and then it removes none.
+  room doesn't exist, its date is over a day after the server's, or those bookings name more than
+  200 rooms, and then it removes none.
 
 **The saved camp** (state.stet). These cover every change that the program saves, so a command that's
 added later has to keep them too.
@@ -221,7 +228,7 @@ added later has to keep them too.
 
 ### Where the proofs stop
 - They're about the bookings as they stand, and know that a night was slept only from a request's
-  `today`. A PURGE with a date in the future removes bookings that are still in use.
+  `today`. They take that date and the server's clock on trust.
 - They begin once a request has been parsed. Of a reply's text, they cover whether a command gets
   `OK`, PURGE's count, whether a search's answer is `FREE`, `PARTIAL`, `PLAN` or `NONE`, and which
   room, clash and worker a `PARTIAL` gives. The rest is only tested: how a date, a page of rooms, a

@@ -9,7 +9,7 @@ import ./state { State }
 
 // ## What each command means
 
-pub spec fn is_acceptable(state: State, command: Command) -> Bool {
+pub spec fn is_acceptable(state: State, command: Command, server_date: Day) -> Bool {
   match command {
     :set_up_room(name, wing, cleaning) => {
       room = state.rooms.row(name) else return state.rooms.size() < 10_000
@@ -24,7 +24,7 @@ pub spec fn is_acceptable(state: State, command: Command) -> Bool {
       and was.keeps_slept_nights(now, today)
     :cancel(name, worker, today) =>
       state.booking(name, worker) returns was and was.keeps_slept_nights(none, today)
-    :purge(name, today) => state.can_purge(name, today)
+    :purge(name, today) => today <= server_date + 1 and state.can_purge(name, today)
   }
 }
 
@@ -104,7 +104,10 @@ pub fn run_once(
   }
 
   // A new command gets OK exactly when it has been carried out, and its reply is remembered.
-  claim if is_new and was.is_valid() { result.starts_with("OK") == is_acceptable(was, command) }
+  claim if is_new and was.is_valid() {
+    result.starts_with("OK") == is_acceptable(was, command, server_date)
+  }
+
   claim if is_new {
     if result.starts_with("OK") {
       is_carried_out(command, was, state) and is_confirmation(result, command, was, state)
@@ -127,7 +130,7 @@ pub fn run_once(
 
 // A refusal is saved along with its receipt, so a command mustn't edit the State before it fails.
 pub fn run(edit state: State, command: Command, server_date: Day) -> Text {
-  claim if (old state).is_valid() { succeeds == is_acceptable(old state, command) }
+  claim if (old state).is_valid() { succeeds == is_acceptable(old state, command, server_date) }
   claim if succeeds {
     is_confirmation(result, command, old state, state) and is_carried_out(command, old state, state)
   }
@@ -176,7 +179,11 @@ pub fn run(edit state: State, command: Command, server_date: Day) -> Text {
       was.check_slept_nights(none, today)
       state = state.without(was)
     }
-    :purge(name, today) => return "OK removed={state.purge(name, today)}"
+    :purge(name, today) => {
+      // The desk's time zone may be a day ahead of UTC.
+      if state.rooms.has(name) and today > server_date + 1 { fail Refusal.future(server_date) }
+      return "OK removed={state.purge(name, today)}"
+    }
   }
 
   "OK"

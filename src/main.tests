@@ -15,9 +15,18 @@ with scenarios
 
 fn token_of(terminal: Str) -> Text { "{terminal}-0123456789abcdef" }
 
+// Sets the server's clock, to a time in UTC.
+fn set_clock(to: Str) {
+  move_clock((time.parse(to) else panic("it's a time")) - Clock.now())
+}
+
+// The server's date is late enough for every purge, unless a test sets it back.
 fn with_server(scenario: fn()) {
   tokens = "TOKENS=desk:{token_of("desk")},gate:{token_of("gate")}"
-  scenarios.run(main, settings: ["--listen", "127.0.0.1:8090", tokens], scenario)
+  scenarios.run(main, settings: ["--listen", "127.0.0.1:8090", tokens], () => {
+    set_clock("2028-02-01T12:00:00Z")
+    scenario()
+  })
 }
 
 // Sends one datagram from the named socket. Returns the reply, which is empty if there wasn't one.
@@ -359,11 +368,6 @@ test "when two purges and an extension meet, the booking is either extended or c
       expect workers_in_room() == ""
     }
   })
-}
-
-// Sets the server's clock, to a time in UTC.
-fn set_clock(to: Str) {
-  move_clock((time.parse(to) else panic("it's a time")) - Clock.now())
 }
 
 // Sends each request from the desk with an id of its own, and expects its reply.

@@ -151,6 +151,13 @@ pub fn State.purge(edit self, name: Name, today: Day) -> Int {
   claim if was.is_valid() { @is_valid() }
   claim not fails Refusal.clash(_, _) and not fails Refusal.clash_in(_, _, _)
   claim if succeeds and was.is_valid() { result == @bookings_lost(was, name) }
+  claim every other: Name, occupant: Occupant, day: Int {
+    if succeeds and was.is_valid() and day >= today and was.is_needed_by(other, occupant, day) {
+      @is_needed_by(other, occupant, day)
+    }
+  } by {
+    purging_gives_no_room_away(was, self, name, today, other, occupant, day)
+  }
 
   finished = @finished_bookings(name, today)
   if rooms_of(finished).size > max_purged_rooms { fail Refusal.full("purge") }
@@ -285,7 +292,7 @@ pub proof fn purging_spares_other_bookings(
 }
 
 // Whoever needs a room from that day on, to sleep in it or to have it cleaned, still holds it.
-pub proof fn purging_gives_no_room_away(
+proof fn purging_gives_no_room_away(
   was: State,
   now: State,
   name: Name,
@@ -295,11 +302,9 @@ pub proof fn purging_gives_no_room_away(
   day: Int,
 ) {
   require was.is_valid() and now.is_purged(was, name, today) and day >= today
-  require was.rooms.row(other) is some(before)
-    and before.occupants.has(occupant)
-    and needs_room(occupant.nights(), before.cleaning, day)
+  require was.is_needed_by(other, occupant, day)
 
-  claim now.rooms.row(other) is some(after) and after.occupants.has(occupant)
+  claim now.is_needed_by(other, occupant, day)
 
   prove every booking: Booking {
     if was.purges(name, today, booking) and booking.names(other) {

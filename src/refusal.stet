@@ -16,6 +16,7 @@ pub type Refusal =
   | occupied        // The room can't be removed, because it has bookings.
   | already_booked  // The worker has a booking in that room.
   | not_booked
+  | future(server_date: Day)  // A purge's date is too far ahead of the server's.
   | wrong_wing
   | clash(day: Day, worker: Name)
   | clash_in(room: Name, day: Day, worker: Name)  // For a booking that has changes.
@@ -38,6 +39,7 @@ pub fn Refusal.reply(self) -> Text {
     :occupied => "ERR occupied"
     :already_booked => "ERR already_booked"
     :not_booked => "ERR not_booked"
+    :future(server_date) => "ERR future today={dates.text(server_date)}"
     :wrong_wing => "ERR wrong_wing"
     :clash(day, worker) => "ERR clash date={dates.text(day)} with={worker}"
     :clash_in(room, day, worker) => "ERR clash date={dates.text(day)} with={worker} room={room}"

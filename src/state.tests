@@ -321,6 +321,12 @@ test "a purge clears at most 200 rooms" {
   ])
 }
 
+test "a purge in the future is told so, even if it would clear too many rooms" {
+  var state = camp_with_kim_and_lee()
+  expect send(edit state, "PURGE room=G000 before=2027-01-09", server_date: 0)
+    == "ERR future today=1970-01-01"
+}
+
 test "a booking that a purge leaves doesn't count toward its 200 rooms" {
   var state = camp_with_kim_and_lee()
   expect_replies(edit state, [

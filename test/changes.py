@@ -19,6 +19,9 @@ WORKER = "w" * 40
 
 # How many others have a booking in each room. slow/worst_change.sh fills the rooms.
 OTHERS = int(os.environ.get("OTHERS", 3))
+
+# PURGE refuses a date in the future, so the bookings that it removes begin from this day, in 1524.
+PAST = -2_000_000
 request_ids = itertools.count()
 
 
@@ -30,13 +33,19 @@ def start():
     return server
 
 
-def expect(request, expected):
+def ask(request):
     request_id = next(request_ids)
     with socket.socket(socket.AF_INET, socket.SOCK_DGRAM) as terminal:
         terminal.settimeout(40)
         terminal.sendto(f"{TOKEN} {request_id} {request}".encode(), ("127.0.0.1", PORT))
         reply = terminal.recv(65_535).decode()
-    assert reply == f"{request_id} {expected}\n", f"{request[:200]} gave {reply[:200]}"
+    assert reply.startswith(f"{request_id} ") and reply.endswith("\n"), reply[:200]
+    return reply[len(f"{request_id} ") : -1]
+
+
+def expect(request, expected):
+    reply = ask(request)
+    assert reply == expected, f"{request[:200]} gave {reply[:200]}"
 
 
 def expect_timed(request, expected):
@@ -75,24 +84,33 @@ def expect_booking_in(rooms, shown):
 def check_purge_of_most_rooms(first, old, new):
     """Two bookings go and all the others stay, which leaves the most to save."""
     other = f"room={first} worker={'x' * 40}"
-    purge = f"PURGE room={first} before={date(300)}"
+    purge = f"PURGE room={first} before={date(PAST + 300)}"
     expect(f"CANCEL room={first} worker=w{1:039}", "OK")
-    expect(f"BOOK room={first} worker={WORKER} {largest_roster(0)} {changes(0, old)}", "OK")
-    expect(f"BOOK {other} {largest_roster(1)} {changes(1, new)}", "OK")
+    expect(f"BOOK room={first} worker={WORKER} {largest_roster(PAST)} {changes(PAST, old)}", "OK")
+    expect(f"BOOK {other} {largest_roster(PAST + 1)} {changes(PAST + 1, new)}", "OK")
     expect(purge, "ERR full purge")
-    expect(f"AMEND {other} {changes(1, new[:-1])}", "OK")
+    expect(f"AMEND {other} {changes(PAST + 1, new[:-1])}", "OK")
     expect_timed(purge, "OK removed=2")
 
 
 def check_purge_of_most_bookings(first, old):
     """Every booking that goes is in all of the same 101 rooms."""
-    today = date(300 * (OTHERS + 1))
+    today = date(PAST + 300 * (OTHERS + 1))
     for room in [first] + old:
-        expect(f"PURGE room={room} before={today}", f"OK removed={OTHERS - (room == first)}")
+        for i in range(2 if room == first else 1, OTHERS + 1):
+            expect(f"CANCEL room={room} worker=w{i:039}", "OK")
     for i in range(OTHERS + 1):
-        booking = f"{largest_roster(300 * i)} {changes(300 * i, old)}"
+        booking = f"{largest_roster(PAST + 300 * i)} {changes(PAST + 300 * i, old)}"
         expect(f"BOOK room={first} worker=w{i:039} {booking}", "OK")
     expect_timed(f"PURGE room={old[-1]} before={today}", f"OK removed={OTHERS + 1}")
+
+
+def check_purge_in_future(room):
+    """Midnight in UTC may pass while it waits."""
+    days = [datetime.datetime.now(datetime.timezone.utc).date()]
+    reply = ask(f"PURGE room={room} before={date(0)}")
+    days.append(datetime.datetime.now(datetime.timezone.utc).date())
+    assert reply in [f"ERR future today={day}" for day in days], reply
 
 
 server = start()
@@ -114,6 +132,7 @@ try:
     expect_timed(f"CANCEL room={new[-1]} worker={WORKER}", "OK")
     expect_booking_in([], None)
 
+    check_purge_in_future(first)
     check_purge_of_most_rooms(first, old, new)
     check_purge_of_most_bookings(first, old)
     server.kill()
