@@ -1,11 +1,7 @@
 # Notes
 
 ## Open questions
-- Should PURGE remove a booking whose contract has ended, but which still needs a room? The ticket
-  says that every contract that ends before DATE goes. But extra nights and moved trips can come
-  after the end, and so can the cleaning after the last night. Removing such a booking would let
-  someone else be given a room that's slept in or uncleaned, against rules 1 and 4. So PURGE leaves
-  it until a later date, and doesn't count it. CANCEL still removes it.
+None.
 
 ## Rules that must always hold
 1. A room is called free only if no night of the stay or its cleaning time overlaps another
@@ -34,6 +30,8 @@
     removes none.
 17. With `today=`, no slept night leaves its room.
 18. PURGE never removes a booking that needs a room after the server's date.
+19. PURGE leaves, and doesn't count, a booking that still needs a room on or after its date, for a
+    night or for cleaning, even if the contract has ended.
 
 ## Other rules
 - Eight days on is eight nights, and the contract's end is the last night that the cycle can claim.
