@@ -4,8 +4,8 @@ import shlex
 import tasks
 import time
 import server/scenarios {
-  checkpoint, count_writes_containing, move_clock, power_loss, start, start_command, send_sigterm,
-  set_disk_fault, udp_connect_to, wait, write_bytes,
+  checkpoint, count_files_containing, count_writes_containing, move_clock, power_loss, start,
+  start_command, send_sigterm, set_disk_fault, udp_connect_to, wait, write_bytes,
 }
 import ./camp
 import ./desk { Desk, Step }
@@ -453,6 +453,26 @@ test "the server agrees with a plain model, through late copies and power failur
     for (request, reply) in expected.lookups() {
       expect words_of(ask("gate", "q {request}")) == words_of("q {reply}")
     }
+  })
+}
+
+// ## Changing TOKENS between starts
+
+test "a repeat gets its first reply after its terminal is renamed" {
+  with_room(() => {
+    cancel = "c1 CANCEL room=A1 worker=ann"
+    expect ask("desk", "r1 {book_ann}") == "r1 OK"
+    expect ask("desk", cancel) == "c1 OK"
+    expect ask("desk", "r2 {book_ann}") == "r2 OK"
+
+    start(["TOKENS=reception:{token_of("desk")},gate:{token_of("gate")}"])
+    expect ask("desk", cancel) == "c1 OK"
+    expect workers_in_room() == "ann"
+    expect ask("gate", cancel) == "c1 OK"
+    expect workers_in_room() == ""
+
+    expect count_files_containing("ann") > 0
+    for terminal in ["desk", "gate"] { expect count_files_containing(token_of(terminal)) == 0 }
   })
 }
 
