@@ -476,6 +476,51 @@ test "a repeat gets its first reply after its terminal is renamed" {
   })
 }
 
+type TokenNumber = Int where 0 <= it <= 2
+type Post = desk | gate | reception
+
+// Each of three tokens has one of these names, or isn't listed. They all send the same id, with
+// either of two commands.
+data Session { names: [Post?; 3], sends: [(TokenNumber, Bool); 2] }
+
+// The token has used the id for that command, when it had that name.
+data Use { token: TokenNumber, name: Post, is_quiet: Bool }
+
+test "however TOKENS changes, a datagram keeps its reply, and an id is its terminal's alone" (
+  sessions: [Session; 4],
+) {
+  with_server(() => {
+    var uses = List<Use>(), checks = 0
+    for session in sessions {
+      var listed = "TOKENS=admin:{token_of("admin")}"
+      for token, name in session.names {
+        if name is some(post) { listed.add(",{post.name}:{token_of("t{token}")}") }
+      }
+
+      start([listed])
+      for (token, is_quiet) in session.sends {
+        name = session.names[token] else continue
+        wing = if is_quiet { "quiet" } else { "ordinary" }
+        reply = ask("t{token}", "c1 ROOM room=A wing={wing} cleaning=0")
+        checks += 1
+        has_run = ask("admin", "{checks} REMOVE room=A") == "{checks} OK"
+
+        // A token that's no longer listed counts as that of the terminal it was used by.
+        own = uses.filter(use => use.token == token)
+        shared = uses.filter(use => (session.names[use.token] else use.name) == name)
+        earlier = if own.is_empty() { shared } else { own }
+        expect has_run == earlier.is_empty()
+        expect reply == "c1 OK" or reply == "c1 ERR id_reused"
+
+        // The command that the reply takes the id to stand for.
+        meant = if reply == "c1 OK" { is_quiet } else { not is_quiet }
+        expect if has_run { meant == is_quiet } else { earlier.any(use => use.is_quiet == meant) }
+        if own.is_empty() { uses.push(Use { token, name, is_quiet: meant }) }
+      }
+    }
+  })
+}
+
 // ## Starting with any TOKENS
 
 // Each of these means something in a datagram or in TOKENS, or isn't one byte.
