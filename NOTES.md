@@ -10,7 +10,8 @@ None.
 3. An exception for one trip never shifts the rest of a repeating roster.
 4. Nobody arrives to find their room taken or uncleaned, whatever was booked or changed since.
 5. A night worker is only ever put in a quiet wing.
-6. A change that was confirmed is never lost, and a datagram that arrives twice is acted on once.
+6. A change that was confirmed is never lost, and a datagram that arrives twice is acted on once,
+   even if its terminal was renamed.
 7. A command that fits is accepted. It takes its whole effect in all of a booking's rooms or in
    none, even through a crash, and touches no other room. One that's refused changes no room.
 8. A search that didn't finish is never passed off as an answer.
@@ -83,6 +84,13 @@ None.
 - Each page of rooms is a new search, so `count` can change between pages.
 - A refusal that depends on the camp is remembered like any other reply. To try again after the
   camp has changed, use a new ID.
+- The IDs that a token has used go with it, to whichever terminal has it now. Once it's no longer in
+  TOKENS, they belong to the name that it had when it used them. So a token that replaces it under
+  that name shares them.
+- A reply that was saved before replies were kept by token is only found under the name that its
+  terminal had then.
+- The first time that a token sends an ID which its terminal has already used, that counts as one of
+  the 100,000 commands, since the reply is then remembered for this token too.
 - An ID or a name isn't compared with the tokens, so a token that's sent as one is saved and sent
   back like any other.
 - A start that's refused for a bad token doesn't say whose it is, since someone who has swapped a

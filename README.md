@@ -110,7 +110,8 @@ but a command that gets `ERR down` may or may not have been saved.
 **If there's no reply, or it's `ERR down`, send the same datagram again.** The server remembers its
 replies to the last 100,000 commands, even after a restart, and answers a repeat without running it.
 So give each new command an ID that the terminal has never used, or it gets an old reply or
-`ERR id_reused`.
+`ERR id_reused`. A terminal's tokens share their IDs, and a repeat is still known after its terminal
+is renamed in TOKENS. For that, the data has each token's SHA-256, but never the token.
 
 **Send `today=DATE` with AMEND, REPLAN and CANCEL.** The booking's nights before that date then count
 as slept. A command that would otherwise succeed, but would drop such a night or move it to another
@@ -195,9 +196,11 @@ has, and `is_room_on` which room a booking gives for each.
   one changes no room.
 - A clash that refuses a booking, an amendment or a longer cleaning time is real, and is the
   earliest in any of its rooms. Writing it into the `ERR clash` is only tested.
-- A repeat of a command that's remembered changes nothing, and gets the first reply.
+- A repeat of a command that's remembered changes nothing, and gets the first reply, whatever its
+  terminal is called by then. One with an ID that another of the terminal's tokens has used changes
+  no room. Finding which tokens are a terminal's is only tested.
 - A command is answered only once it has been saved, or else gets `ERR down`. It's remembered under
-  the terminal whose token it has (talk.stet).
+  the hash of its token (talk.stet).
 
 **Purges** (purge.stet, commands.stet)
 - PURGE removes exactly the room's bookings whose contract, nights and cleaning all end before its
@@ -237,7 +240,7 @@ added later has to keep them too.
   `ERR down`, would meet them.
 - They take Stet's libraries at their word: that the store keeps what it has confirmed and runs one
   change at a time, and that a token is checked correctly. A reused ID is told from a repeat by the
-  request's SHA-256.
+  request's SHA-256, and one token from another by theirs.
 - The saved camp's rules are proved from an empty camp onward, and aren't checked again as the
   server runs. So they don't cover a data folder that some other program wrote.
 - Apart from FIND's comparison with each room, they don't rule out a request that panics or never

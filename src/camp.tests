@@ -3,7 +3,15 @@ import ./commands
 import ./dates { Day }
 import ./protocol
 import ./queries
+import ./receipts { Sender }
 import ./state { State }
+
+const no_names = Map<Text, Text>()
+
+// The terminal has one token.
+pub fn from(terminal: Str) -> Sender {
+  Sender { token_hash: "hash of {terminal}", terminal, names: no_names }
+}
 
 // Unless the server's date is given, no purge is in its future.
 pub fn send(edit state: State, request: Str, server_date: Day = dates.last_day) -> Text {

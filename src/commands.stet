@@ -2,7 +2,7 @@
 import ./dates { Day }
 import ./names { Name }
 import ./protocol { Command }
-import ./receipts { RequestKey }
+import ./receipts { Sender }
 import ./refusal { Refusal }
 import ./room { Clash, Occupant }
 import ./state { State }
@@ -89,19 +89,34 @@ pub spec fn first_clashes_at(state: State, command: Command, place: Name?, first
 // Returns the reply. `request` is the text that the command was read from.
 pub fn run_once(
   edit state: State,
-  key: RequestKey,
+  sender: Sender,
+  id: Name,
   request: [u8],
   command: Command,
   server_date: Day,
 ) -> Text {
   spec was = old state
+  spec key = (sender.token_hash, id)
   spec is_new = not was.receipts.knows(key)
+    and not any other: Text { was.receipts.shares(sender, (other, id)) }
 
-  // A repeat changes nothing, and gets the first reply.
-  claim if not is_new { identical(state, was) }
+  // A repeat changes nothing, and gets the first reply, whatever its terminal is called now.
+  claim if was.receipts.knows(key) { identical(state, was) }
   claim every reply: Text {
     if was.receipts.holds(key, request, reply) { result == reply }
   }
+
+  // If it was another of the terminal's tokens that used the id, no room changes either.
+  claim if not is_new { state.has_same_camp(was) }
+  claim if not is_new and not was.receipts.knows(key) {
+    any other: Text {
+      was.receipts.shares(sender, (other, id))
+        and was.receipts.answers((other, id), request, result)
+    }
+  }
+
+  // Whichever it was, the same datagram would now get the same reply.
+  claim if was.is_valid() { state.receipts.answers(key, request, result) }
 
   // A new command gets OK exactly when it has been carried out, and its reply is remembered.
   claim if is_new and was.is_valid() {
@@ -122,9 +137,9 @@ pub fn run_once(
 
   claim if was.is_valid() { state.is_valid() }
 
-  if state.receipts.reply_to_repeat(key, request) is some(reply) { return reply }
+  if state.receipts.reply_to_repeat(sender, id, request) is some(reply) { return reply }
   reply = run(edit state, command, server_date) catch refusal { refusal.reply() }
-  state.receipts.add(key, request, reply)
+  state.receipts.add(sender, id, request, reply)
   reply
 }
 

@@ -125,7 +125,7 @@ test "a room and the camp each have a quota" {
 
 fn send_once(edit state: State, id: Name, request: Str) -> Text {
   :command(command) = protocol.parse(request) else panic("it's a command")
-  run_once(edit state, ("desk", id), request, command, 0)
+  run_once(edit state, camp.from("desk"), id, request, command, 0)
 }
 
 test "a late copy isn't run while it's among the last 100,000 commands" {
@@ -134,7 +134,7 @@ test "a late copy isn't run while it's among the last 100,000 commands" {
   expect send_once(edit state, "first", booking) == "OK"
   expect send_once(edit state, "second", "CANCEL room=A1 worker=ann") == "OK"
   for i in 3..=100_000 {
-    _ = run_once(edit state, ("gate", "r{i}"), "", :remove_room("B1"), 0)
+    _ = run_once(edit state, camp.from("gate"), "r{i}", "", :remove_room("B1"), 0)
   }
 
   expect send_once(edit state, "first", booking) == "OK"

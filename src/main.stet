@@ -9,7 +9,6 @@ import serving
 import system
 import tasks
 import server/auth
-import server/config
 import server/saved_state
 import server/slots
 import ./state { database }
@@ -60,25 +59,25 @@ fn next_datagram(socket: net.Socket) -> tasks.Next<Datagram> {
   }
 }
 
-fn respond(socket: net.Socket, datagram: Datagram, tokens: config.Tokens) {
+fn respond(socket: net.Socket, datagram: Datagram, terminals: token_list.Terminals) {
   claim before Udp.reply(_, receiver, sent) {
     identical(receiver, datagram.sender) and any talk.reply_to(request, _) returned some(reply) {
       request == datagram.bytes and sent == reply.bytes
     }
   }
 
-  reply = talk.reply_to(datagram.bytes, tokens) else return
+  reply = talk.reply_to(datagram.bytes, terminals) else return
 
   // If the reply is lost, the terminal sends its request again.
   _ = Udp.reply(socket, datagram.sender, reply)
 }
 
-fn serve(socket: net.Socket, tokens: config.Tokens) {
+fn serve(socket: net.Socket, terminals: token_list.Terminals) {
   tasks.workers<Datagram>(
     max_tasks: max_requests_at_once,
     limits: tasks.request_limits,
     () => next_datagram(socket),
-    datagram => respond(socket, datagram, tokens),
+    datagram => respond(socket, datagram, terminals),
   )
 }
 
@@ -92,14 +91,14 @@ fn main() {
   system.private_file_modes()
   options = cli.read<Options>("roster")
   data: Path = options.data?.path() else "data"
-  tokens = token_list.read()
+  terminals = token_list.read()
   _serving = serving.begin()
   with saved_state.Store = database.open_in(data, saved_state.Options {}) {
     database.upkeep().run(() => {
       socket = net.listen_udp(options.listen.host, options.listen.port)
       port = LocalPort.of_socket(socket) else fail error.other("the socket has no port")
       Console.line("listening on {options.listen.line_with_port(port)}")
-      serve(socket, tokens)
+      serve(socket, terminals)
     })
   }
 }

@@ -12,10 +12,10 @@ import ./dates
 import ./names { Name }
 import ./protocol { Query }
 import ./queries
-import ./receipts { RequestKey }
+import ./receipts { Sender }
 import ./refusal { Refusal }
 import ./state { database, State }
-import ./token_list { min_token_size }
+import ./token_list { min_token_size, Terminals }
 
 const search_time_limit = 30s
 
@@ -24,26 +24,32 @@ const search_slots = slots.Limit { name: "searches", max_per_key: 256 }
 
 // A datagram is `TOKEN ID BODY`. Returns none unless it has a terminal's token and an id. Its
 // sender may be forged, so any reply to a stranger could be aimed at someone else.
-pub fn reply_to(datagram: [u8], tokens: config.Tokens) -> Text? {
+pub fn reply_to(datagram: [u8], terminals: Terminals) -> Text? {
   claim if result is not none { auth.verify_token_text returned some(_) }
   claim before auth.verify_token_text(given, known) {
-    given.bytes == datagram.cut(' ').0 and given.size >= 16 and identical(known, tokens)
+    given.bytes == datagram.cut(' ').0 and given.size >= 16 and identical(known, terminals.tokens)
   }
 
-  // A request is run in the name of the token's terminal, and its answer is sent as it is.
-  claim before answer(key, _) {
-    any auth.verify_token_text returned some(caller) { caller.subject == key.0 }
+  // A request is run for its token and that token's terminal, and its answer is sent as it is.
+  claim before answer(sender, _, _) {
+    any auth.verify_token_text(given, _) returned some(caller) {
+      sender.terminal == caller.subject
+        and sender.token_hash == token_list.hash(given)
+        and identical(sender.names, terminals.names)
+    }
   }
 
   claim if result is some(reply) {
-    any answer(key, _) returned text { reply == "{key.1} {text}\n" }
+    any answer(_, id, _) returned text { reply == "{id} {text}\n" }
   }
 
-  (token, rest) = datagram.cut(' ')
-  terminal = try terminal_with(try token.utf8(), tokens)
+  (token_word, rest) = datagram.cut(' ')
+  token = try token_word.utf8()
+  terminal = try terminal_with(token, terminals.tokens)
   (id_word, body) = (try rest).trim().cut(' ')
   id = try Name.of(try id_word.utf8())
-  "{id} {answer((terminal, id), (body else []).trim())}\n"
+  sender = Sender { token_hash: token_list.hash(token), terminal, names: terminals.names }
+  "{id} {answer(sender, id, (body else []).trim())}\n"
 }
 
 fn terminal_with(token: Str, tokens: config.Tokens) -> Text? {
@@ -51,7 +57,7 @@ fn terminal_with(token: Str, tokens: config.Tokens) -> Text? {
   (try auth.verify_token_text(token, tokens)).subject
 }
 
-fn answer(key: RequestKey, body: [u8]) -> Text {
+fn answer(sender: Sender, id: Name, body: [u8]) -> Text {
   // A command gets either "ERR down", or the reply of a change that the store has saved.
   claim if protocol.parse(body) returns :command(_) {
     result == "ERR down"
@@ -60,7 +66,8 @@ fn answer(key: RequestKey, body: [u8]) -> Text {
 
   // That reply is the command's own.
   claim if protocol.parse(body) returns :command(_) {
-    result == "ERR down" or any commands.run_once(_, _, _, _, _) returned reply { reply == result }
+    result == "ERR down"
+      or any commands.run_once(_, _, _, _, _, _) returned reply { reply == result }
   }
 
   claim if protocol.parse(body) returns :query(query) {
@@ -68,8 +75,9 @@ fn answer(key: RequestKey, body: [u8]) -> Text {
       or any run_query(asked) returned reply { identical(asked, query) and reply == result }
   }
 
-  claim before commands.run_once(_, given_key, request, command, _) {
-    given_key == key
+  claim before commands.run_once(_, given_sender, given_id, request, command, _) {
+    identical(given_sender, sender)
+      and given_id == id
       and request == body
       and protocol.parse(body) returns :command(parsed)
       and identical(parsed, command)
@@ -80,10 +88,10 @@ fn answer(key: RequestKey, body: [u8]) -> Text {
       :query(query) => run_query(query)
       :command(command) => database.change(rules.no_caller(), (state, tx) => {
         // The command is run on the camp as it is, and what it leaves is what's saved.
-        claim before commands.run_once(camp, _, _, _, _) { identical(camp, old state) }
-        claim any commands.run_once(camp, _, _, _, _) returned _ { identical(camp, state) }
+        claim before commands.run_once(camp, _, _, _, _, _) { identical(camp, old state) }
+        claim any commands.run_once(camp, _, _, _, _, _) returned _ { identical(camp, state) }
 
-        commands.run_once(edit state, key, body, command, dates.in_utc(tx.now))
+        commands.run_once(edit state, sender, id, body, command, dates.in_utc(tx.now))
       })
     }
   } catch e {

@@ -1,5 +1,6 @@
 import system { FakeDisk, FakeEnv }
 import server/saved_state
+import ./camp { from }
 
 with Fs, Disk, FileInfo, FileControl = FakeDisk.new(), Env = FakeEnv.new()
 with saved_state.Store = database.open_in("data")
@@ -14,16 +15,17 @@ const searches: List<(Text, Text)> = [
 ]
 
 fn set_up_camp() {
-  expect answer(("desk", "s1"), "ROOM room=A1 wing=ordinary cleaning=1") == "OK"
-  expect answer(("desk", "s2"), "BOOK room=A1 worker=ann {stay.replace("2027", "2026")}") == "OK"
+  expect answer(from("desk"), "s1", "ROOM room=A1 wing=ordinary cleaning=1") == "OK"
+  expect answer(from("desk"), "s2", "BOOK room=A1 worker=ann {stay.replace("2027", "2026")}")
+    == "OK"
 }
 
 // Work takes no simulated time, so a deadline that has already passed stands in for a slow search.
 test "a search that runs out of time says so, and not that there's no room" {
   (search, found) = each(searches)
   set_up_camp()
-  expect tasks.limit_waits(0s, () => answer(("desk", "r2"), search)) == "ERR busy"
-  expect answer(("desk", "r2"), search) == found
+  expect tasks.limit_waits(0s, () => answer(from("desk"), "r2", search)) == "ERR busy"
+  expect answer(from("desk"), "r2", search) == found
 }
 
 test "with 256 searches under way, only another search is turned away" {
@@ -34,27 +36,28 @@ test "with 256 searches under way, only another search is turned away" {
     () => {
       _ = tasks.sleep(1s)
       set_up_camp()
-      expect answer(("desk", "r2"), "ROOMS") == "OK count=1 rooms=A1"
-      expect answer(("desk", "r3"), search) == if under_way < 256 { found } else { "ERR busy" }
+      expect answer(from("desk"), "r2", "ROOMS") == "OK count=1 rooms=A1"
+      expect answer(from("desk"), "r3", search) == if under_way < 256 { found } else { "ERR busy" }
     },
   )
 
-  expect answer(("desk", "r3"), search) == found
+  expect answer(from("desk"), "r3", search) == found
 }
 
 test "any names that a room can have are listed back" (rooms: List<Name>) {
   for i, room in rooms {
-    expect answer(("desk", "r{i}"), "ROOM room={room} wing=quiet cleaning=0") == "OK"
+    expect answer(from("desk"), "r{i}", "ROOM room={room} wing=quiet cleaning=0") == "OK"
   }
 
   listed = Set.of(rooms).keys().sorted()
-  expect answer(("desk", "q"), "ROOMS")
+  expect answer(from("desk"), "q", "ROOMS")
     .starts_with("OK count={listed.size} rooms={listed.first_items(25).join(",")}")
 }
 
 test "a token under 16 bytes gets no reply, even if it's listed" {
   Env.vars["TOKENS"] = "weak:0123456789abcde"
-  expect reply_to("0123456789abcde r1 ROOMS", config.tokens_from_env("TOKENS")) is none
+  terminals = Terminals { tokens: config.tokens_from_env("TOKENS"), names: Map() }
+  expect reply_to("0123456789abcde r1 ROOMS", terminals) is none
 }
 
 type Spaces = Int where 1 <= it <= 3
@@ -71,6 +74,5 @@ test "a token and an id get a reply to that id, however they're spaced and whate
   if body is some(bytes) { datagram.append(concat([gap, bytes])) }
   datagram.extend(each("", "\n", "\r\n"))
 
-  expect reply_to(datagram, config.tokens_from_env("TOKENS")) is some(reply)
-    and reply.starts_with("{id} ")
+  expect reply_to(datagram, token_list.read()) is some(reply) and reply.starts_with("{id} ")
 }

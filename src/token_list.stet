@@ -1,14 +1,23 @@
 // Reads the setting TOKENS, which lists each terminal's name and token.
+import codec
 import json
 import settings
+import sha256
+import server/auth
 import server/config
 
 // Nothing slows down guesses, so a token that's short enough to guess is never accepted.
 pub const min_token_size = 16
 
+// `names` gives the name of each token's terminal, by the token's hash.
+pub data Terminals { tokens: config.Tokens, names: Map<Text, Text> }
+
+// This stands for a token in the saved data.
+pub fn hash(token: Str) -> Text { codec.hex(sha256.sha256(token)) }
+
 // Fails if a terminal could never be answered. The failure shows no token, and no name either,
 // since the two may have been swapped.
-pub fn read() -> config.Tokens {
+pub fn read() -> Terminals {
   claim if succeeds {
     settings.secret("TOKENS") returned none or any settings.secret(name) returned some(setting) {
       name == "TOKENS" and tokens_in(setting.expose()).all(token => is_usable(token))
@@ -16,11 +25,15 @@ pub fn read() -> config.Tokens {
   }
 
   // config.Tokens only keeps hashes, so the tokens are checked in the setting's text.
-  if settings.secret("TOKENS") is some(setting) and not tokens_in(setting.expose()).all(is_usable) {
+  listed = settings.secret("TOKENS").map(setting => tokens_in(setting.expose())) else []
+  if not listed.all(is_usable) {
     fail config.invalid("TOKENS", "a token needs at least 16 bytes and no spaces")
   }
 
-  config.tokens_from_env("TOKENS")
+  tokens = config.tokens_from_env("TOKENS")
+  names =
+    listed.filter_map(token => (hash(token), (try auth.verify_token_text(token, tokens)).subject))
+  Terminals { tokens, names: Map.of_pairs(names) }
 }
 
 fn is_usable(token: Str) -> Bool {
