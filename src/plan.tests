@@ -124,6 +124,51 @@ test "a full room can still be used by a booking that it holds" {
   ])
 }
 
+test "an extension that an empty room would take gets one change" {
+  var state = camp_after([
+    "ROOM room=A wing=ordinary cleaning=0",
+    "ROOM room=B wing=ordinary cleaning=0",
+    "BOOK room=A worker=ann shift=day cycle=5/2 start=2027-01-04 end=2027-02-28",
+    "BOOK room=A worker=bob shift=day cycle=7/7 start=2027-03-01 end=2029-06-30",
+  ])
+  expect_replies(edit state, [
+    ("REPLAN room=A worker=ann end=2029-06-30", "PLAN room=A changes=2027-03-01:B"),
+    ("REPLAN room=A worker=ann end=2028-02-28", "PLAN room=A changes=2027-03-01:B"),
+    ("AMEND room=A worker=ann end=2029-06-30 changes=2027-03-01:B", "OK"),
+  ])
+}
+
+test "an extension moves from its first stay that doesn't fit, and earlier stays keep their rooms" {
+  var state = camp_after([
+    "ROOM room=A wing=ordinary cleaning=0",
+    "ROOM room=B wing=ordinary cleaning=0",
+    "BOOK room=A worker=ann shift=day cycle=7/7 start=2027-03-01 end=2027-03-31",
+    "BOOK room=A worker=bob shift=day cycle=1/0 start=2027-03-22 end=2027-03-23",
+    "BOOK room=A worker=cy shift=day cycle=1/0 start=2027-04-27 end=2027-04-28",
+  ])
+  longer = "REPLAN room=A worker=ann end=2027-06-30"
+  expect_replies(edit state, [
+    (longer, "PLAN room=A changes=2027-04-26:B"),
+    ("{longer} {late_trip}", "PLAN room=A changes=2027-03-17:B,2027-03-29:A,2027-04-26:B"),
+    ("BOOK room=A worker=dee shift=day cycle=1/0 start=2027-04-02 end=2027-04-03", "OK"),
+    (longer, "PLAN room=A changes=2027-03-29:B"),
+  ])
+}
+
+test "a booking's last night may come before or after its contract's end, or there may be none" {
+  (exception, changes) = each(
+    ("leave=2027-05-10..2027-05-25", "2027-05-10:B3"),
+    ("leave=2027-05-01..2027-05-25", "2027-05-10:B3"),
+    ("leave=2027-05-10..2027-05-25 extra=2027-06-01..2027-06-01", "2027-05-10:B2,2027-05-17:B1"),
+  )
+  var state = camp_after(camp.three_visitors)
+  leave = exception.cut(' ').0
+  expect_replies(edit state, [
+    ("BOOK room=B1 worker=dee {may} {exception}", "OK"),
+    ("REPLAN room=B1 worker=dee undo-{leave}", "PLAN room=B1 changes={changes}"),
+  ])
+}
+
 fn agreed_reply(edit state: State, edit expected: Desk, step: Step) -> Text {
   reply = send(edit state, expected.request(step))
   expect expected.take_step(step).has(reply)
