@@ -358,6 +358,8 @@ fn Desk.plan(
   for i, run in stays {
     if was is some(booking) and @fits(booking.door_on(run.0), run) {
       given[i] = booking.door_on(run.0)
+    } else if was is some(booking) and not booking.sample.nights()[run.1..].has(true) {
+      break  // It ends after the present last night, so no later stay keeps a room.
     }
   }
 

@@ -177,6 +177,34 @@ fn agreed_reply(edit state: State, edit expected: Desk, step: Step) -> Text {
 
 type Tiny = Int where 1 <= it <= 2
 
+const no_wishes = [SampleException { kind: :nothing, first: 0, length: 0 }; 4]
+
+// Ann and Bob come now and then, to the first so many rooms.
+fn set_up_visits(
+  edit state: State,
+  edit expected: Desk,
+  cleanings: [Bool; 3],
+  visits: [(SmallDay, SmallDay)],
+  rooms: Int,
+) {
+  for i, door in Door.all {
+    _ = agreed_reply(
+      edit state,
+      edit expected,
+      :set_up(door, false, if cleanings[i] { 1 } else { 0 }),
+    )
+  }
+
+  for i, (start, length) in visits {
+    visitor = Sample { on: 1, off: 10, start, length, wishes: no_wishes }
+    _ = agreed_reply(
+      edit state,
+      edit expected,
+      :book(Door.all[i % rooms], Worker.all[i / rooms], false, visitor, []),
+    )
+  }
+}
+
 // Cy's short trips run into the others' now and then, so that most plans have changes.
 test "a plan is the model's, has the fewest changes, and is accepted when it's sent back" (
   cleanings: [Bool; 3],
@@ -186,24 +214,7 @@ test "a plan is the model's, has the fewest changes, and is accepted when it's s
   today: SmallDay,
 ) {
   var state = State.new(), expected = Desk.new()
-  for i, door in Door.all {
-    _ = agreed_reply(
-      edit state,
-      edit expected,
-      :set_up(door, false, if cleanings[i] { 1 } else { 0 }),
-    )
-  }
-
-  no_wishes = [SampleException { kind: :nothing, first: 0, length: 0 }; 4]
-  for i, (start, length) in visits {
-    visitor = Sample { on: 1, off: 10, start, length, wishes: no_wishes }
-    _ = agreed_reply(
-      edit state,
-      edit expected,
-      :book(Door.all[i % 3], Worker.all[i / 3], false, visitor, []),
-    )
-  }
-
+  set_up_visits(edit state, edit expected, cleanings, visits, rooms: 3)
   sample = Sample { on: cycle.0, off: cycle.1, start: 0, length: 40, wishes: wishes[0] }
   request = expected.request(:plan(:cy, false, sample))
   reply = agreed_reply(edit state, edit expected, :plan(:cy, false, sample))
@@ -225,4 +236,27 @@ fn expect_replan_agrees(take state: State, take expected: Desk, step: Step) {
   reply = agreed_reply(edit state, edit expected, step)
   changes = reply.cut_text(" changes=").1 else return
   expect send(edit state, "{amendment} changes={changes}") == "OK"
+}
+
+test "while a room stands empty, no extension moves a worker more than once" (
+  cleanings: [Bool; 3],
+  visits: [(SmallDay, SmallDay); 4],
+  cycle: (Tiny, Tiny),
+  length: SmallDay,
+) {
+  var state = State.new(), expected = Desk.new()
+  set_up_visits(edit state, edit expected, cleanings, visits, rooms: 2)
+
+  // Cy has the longest contract up to that length that the first room can take.
+  for shorter in reverse 0..=length {
+    sample = Sample { on: cycle.0, off: cycle.1, start: 0, length: shorter, wishes: no_wishes }
+    if agreed_reply(edit state, edit expected, :book(:a, :cy, false, sample, [])) != "OK" {
+      continue
+    }
+
+    extension = Step.replan(:a, :cy, 40, no_wishes, none)
+    reply = send(edit state, expected.request(extension))
+    expect reply.starts_with("PLAN ") and reply.count(":") <= 1
+    return expect_replan_agrees(state, expected, extension)
+  }
 }
