@@ -71,7 +71,8 @@ None.
 - `today` is taken on trust, and only protects the nights that a booking already has. An AMEND may
   still add nights before it.
 - REPLAN says `NOFIT` or `ERR full changes` ahead of `ERR slept`, since it then has no plan.
-- REPLAN moves only the stays that no longer fit, so its plan may not have the fewest changes.
+- Up to a booking's present last night, REPLAN moves only the stays that no longer fit, so its plan
+  may not have the fewest changes. That night is the last in any room, and not the contract's end.
 - A finished booking stays until it's canceled or purged, and counts toward the room's quota and
   against a longer cleaning time.
 - PURGE's spare day lets it remove a booking whose last night or cleaning is on the server's date.

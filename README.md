@@ -92,9 +92,10 @@ reach it through any of them. If a booking has changes, SHOW's reply ends with
 
 PLAN and REPLAN use only rooms that could hold the booking: those in its wing that aren't full and
 have no other booking of that worker. In REPLAN, each stay keeps the room that it has for its first
-night, if the whole stay fits there. The earliest stay without a room, and those without one that
-directly follow it, go to the room that fits the most of them in a row, or the first such by name.
-That repeats until every stay has a room.
+night, if the whole stay fits there. But of the stays that end after the booking's present last
+night, or of all of them if it has no nights, none keeps a room from the first that doesn't fit. The
+earliest stay without a room, and those without one that directly follow it, go to the room that
+fits the most of them in a row, or the first such by name. That repeats until every stay has a room.
 
 | Reply to PLAN or REPLAN | Meaning |
 |-|-|
@@ -249,7 +250,7 @@ added later has to keep them too.
 ## What's only tested
 - Reading requests and writing replies, including dates, pages, `through`, the breaking of ties,
   ROOMS and SHOW, and which reason a refusal gives.
-- Which rooms a plan picks among those that fit, that REPLAN leaves a stay in its room if it can,
+- Which rooms a plan picks among those that fit, which stays REPLAN leaves in their rooms,
   that it finds a plan whenever it should, and that it says `ERR slept` only when it should.
 - Which worker is named when a longer cleaning time is refused, which date an `ERR mid_stay` gives,
   and that a reused ID gets `ERR id_reused`.

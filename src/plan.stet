@@ -151,6 +151,8 @@ fn Planner.first_possible_room(self) -> Name? {
 }
 
 // For each stay, the room that the booking gives for its first night, if the whole stay fits there.
+// Once a stay that ends after the booking's last night doesn't, no later one keeps its room, or an
+// extension would move the worker back whenever that room was free.
 fn Planner.kept_rooms(self, was: Booking) -> List<Name?> {
   claim result.size == @stays.size
   claim if are_apart(@stays)
@@ -165,6 +167,14 @@ fn Planner.kept_rooms(self, was: Booking) -> List<Name?> {
     room = @state.rooms.get(name) else panic("a booking's rooms can't be removed")
     for at, fits in room.fits_each(@stays) {
       if fits and was.room_on(@stays[at].first) == name { kept[at] = name }
+    }
+  }
+
+  for at, stay in @stays {
+    if kept[at] is none and was.roster.next_night(stay.last) is none {
+      for edit room in kept[at..] { room = none }
+
+      break
     }
   }
 
