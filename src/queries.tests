@@ -1,5 +1,7 @@
 import ./camp { camp_after, send }
+import ./dates { Span }
 import ./model { Sample }
+import ./roster { Exception }
 
 const march = "shift=day cycle=8/6 start=2027-03-01 end=2027-03-31"
 
@@ -126,4 +128,56 @@ test "a roster that's shown reads back with the same nights" (sample: Sample) {
   request = "FIND shift=day {roster_fields(sample.roster())}"
   :query(:find(_, roster, _)) = protocol.parse(request) else panic("it's a FIND")
   for day, is_slept in sample.nights() { expect (roster.next_night(day) == day) == is_slept }
+}
+
+// ## Booking a partial fit
+
+// Follows NOTES.md's advice to the letter.
+fn cut_as_advised(whole: Roster, through: Day) -> Roster {
+  exceptions = whole.exceptions.filter_map(exception => match exception {
+    :leave(_) => exception
+    :extra(nights) => Exception.extra(try up_to(through, nights))
+    :move(trip, nights) => Exception.move(trip, try up_to(through, nights))
+  })
+
+  Roster(Contract { ..whole.contract, end: min(whole.contract.end, through) }, exceptions)
+}
+
+fn up_to(through: Day, nights: Span) -> Span? {
+  if nights.first <= through { Span { ..nights, last: min(nights.last, through) } } else { none }
+}
+
+// Books the worker in A for as long as a PARTIAL says, and returns the stays that A then holds.
+fn book_partial_fit(edit state: State, find: Str, reply: Str) -> List<Span> {
+  :query(:find(_, whole, _)) = protocol.parse(find) else panic("it's a FIND")
+  through = dates.parse(reply.trim_prefix("PARTIAL room=A through=").cut(' ').0)
+    else panic("some of it fits")
+  cut = roster_fields(cut_as_advised(whole, through))
+  expect send(edit state, "BOOK room=A worker=bob shift=day {cut}") == "OK"
+  state.booking("A", "bob").roster.stays()
+}
+
+test "the advice for a partial fit books just the nights that fit, if a trip is late or early" {
+  (taken_from, moved_to, fit, stays) = each(
+    (
+      "2027-03-15",
+      "2027-03-22..2027-03-28",
+      "through=2027-03-21 clash=2027-03-22",
+      "2027-03-01..2027-03-07",
+    ),
+    (
+      "2027-03-14",
+      "2027-03-11..2027-03-17",
+      "through=2027-03-13 clash=2027-03-14",
+      "2027-03-01..2027-03-07 2027-03-11..2027-03-13",
+    ),
+  )
+  var state = camp_after([
+    ordinary("A", cleaning: 0),
+    "BOOK room=A worker=ann shift=day cycle=1/0 start={taken_from} end=2027-03-31",
+  ])
+  find = "FIND shift=day cycle=7/7 start=2027-03-01 end=2027-06-30 move=2027-03-15:{moved_to}"
+  reply = send(edit state, find)
+  expect reply == "PARTIAL room=A {fit} with=ann"
+  expect book_partial_fit(edit state, find, reply).map(stay => stay.text()).join(" ") == stays
 }
