@@ -1,6 +1,6 @@
 import ./camp { camp_after, send }
 import ./dates { Span }
-import ./model { Sample }
+import ./model { Sample, SmallCleaning }
 import ./roster { Exception }
 
 const march = "shift=day cycle=8/6 start=2027-03-01 end=2027-03-31"
@@ -180,4 +180,26 @@ test "the advice for a partial fit books just the nights that fit, if a trip is 
   reply = send(edit state, find)
   expect reply == "PARTIAL room=A {fit} with=ann"
   expect book_partial_fit(edit state, find, reply).map(stay => stay.text()).join(" ") == stays
+}
+
+test "the advice books exactly the nights up to `through`, wherever any roster clashes" (
+  sample: Sample,
+  cleaning: SmallCleaning,
+) {
+  find = "FIND shift=day {roster_fields(sample.roster())}"
+  nights = sample.nights()
+  for taken, is_slept in nights {
+    if not is_slept { continue }
+    var state = camp_after([ordinary("A", cleaning), visit("A", dates.text(taken))])
+    reply = send(edit state, find)
+    fitting = nights[..max(taken - cleaning, 0)]
+    if not fitting.has(true) {
+      expect reply.contains(" through=none ")
+      continue
+    }
+
+    held: List<(Int, Int)> =
+      book_partial_fit(edit state, find, reply).map(stay => (stay.first, stay.last))
+    expect held == model.stays(fitting)
+  }
 }
