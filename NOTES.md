@@ -79,8 +79,6 @@ None.
 - PURGE's refusal is the first of these that applies: `no_such_room`, `future`, `full purge`.
 - PURGE goes by each room's cleaning time as it is then, after the booking's last night in that
   room. A booking that it leaves doesn't count toward its 200 rooms.
-- To book a partial fit, end the contract by `through`, and also leave out or shorten the extra
-  nights and moves that come after it.
 - Among partial fits that are equally long, the later clash wins, and then the first name.
 - Each page of rooms is a new search, so `count` can change between pages.
 - A refusal that depends on the camp is remembered like any other reply. To try again after the

@@ -79,6 +79,26 @@ A ROSTER is `cycle=ON/OFF start=DATE end=DATE [EXCEPTION…]`. The first trip be
 | `PARTIAL room= through= clash= with=` | No room is free, and this one fits longest. The worker's nights up to and including `through` fit, with time to clean, and it's `none` if even the first doesn't. `clash` is the first day that both workers need the room |
 | `NONE` | The camp has no room in a wing for that shift |
 
+**To book a partial fit,** send BOOK the same roster, cut short at `through`. It then holds exactly
+the roster's nights up to that date.
+1. If `end` is after `through`, make it `through`. Keep any leave as it is.
+2. Shorten each `extra` and `move` to its nights up to `through`. Leave out an `extra` that has none.
+3. If a move's TRIP is after `through`, send its nights as an `extra`, or nothing if it has none.
+4. Keep any other move that has no nights left, or its trip's usual nights come back. Give it just
+   the roster's first night, which the worker has anyway.
+
+So with `cycle=7/7 start=2027-03-01 end=2027-06-30`:
+
+| FIND had | `through` | BOOK has |
+|-|-|-|
+| `move=2027-03-15:2027-03-22..2027-03-28` | 2027-03-21 | `end=2027-03-21 move=2027-03-15:2027-03-01..2027-03-01` |
+| `move=2027-03-15:2027-03-11..2027-03-17` | 2027-03-13 | `end=2027-03-13 extra=2027-03-11..2027-03-13` |
+
+Step 1 stops working if `through` is before `start`, since a contract can't end before it starts.
+Then send `cycle=1/0`, with the roster's first night as both `start` and `end`. With `through=none`
+there's nothing to book. And BOOK still refuses a room that's full, that has another booking of that
+worker, or that someone has taken since.
+
 A *stay* is an unbroken run of a booking's nights, and a worker can change rooms between stays. With
 `changes=DATE:ROOM,DATE:ROOM,…`, the worker sleeps in each room from that date's night until the
 next change. Before any change it's the *first room*, which BOOK's `room=` fixes for good. The dates
@@ -121,7 +141,7 @@ would. Without the field nothing protects those nights, and the cleaning after t
 do, so a room that was just slept in can be offered at once. Leave it out only to correct a mistake
 or to cancel a no-show. If you get `ERR slept`:
 - For a worker who's leaving, end the contract with AMEND in place of CANCEL. Give the last night
-  that was slept as `end`, and undo the extra nights and moves that are still to come.
+  that was slept as `end`, and cut any exceptions short at that night, as for a partial fit.
 - For one who's staying on where the room isn't free, leave the booking as it is, and book the
   further nights separately. PLAN finds another room for them.
 
@@ -254,6 +274,7 @@ added later has to keep them too.
   that it finds a plan whenever it should, and that it says `ERR slept` only when it should.
 - Which worker is named when a longer cleaning time is refused, which date an `ERR mid_stay` gives,
   and that a reused ID gets `ERR id_reused`.
+- That the steps for booking a partial fit hold just the nights up to `through` (queries.tests).
 - That a terminal with a token is answered, even while searches pile up, and that the token it
   begins with is never logged, saved or sent back.
 - That the server starts with good tokens and answers every one, and that a bad one gives exit code 2

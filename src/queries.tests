@@ -132,13 +132,20 @@ test "a roster that's shown reads back with the same nights" (sample: Sample) {
 
 // ## Booking a partial fit
 
-// Follows NOTES.md's advice to the letter.
+// Follows README.md's advice to the letter.
 fn cut_as_advised(whole: Roster, through: Day) -> Roster {
+  night = whole.first_night() else panic("some of it fits")
   exceptions = whole.exceptions.filter_map(exception => match exception {
     :leave(_) => exception
     :extra(nights) => Exception.extra(try up_to(through, nights))
-    :move(trip, nights) => Exception.move(trip, try up_to(through, nights))
+    :move(trip, nights) if trip > through => Exception.extra(try up_to(through, nights))
+    :move(trip, nights) =>
+      Exception.move(trip, up_to(through, nights) else Span { first: night, last: night })
   })
+
+  if through < whole.contract.start {
+    return Roster(Contract { on: 1, off: 0, start: night, end: night }, exceptions)
+  }
 
   Roster(Contract { ..whole.contract, end: min(whole.contract.end, through) }, exceptions)
 }
