@@ -81,6 +81,15 @@ def expect_booking_in(rooms, shown):
         expect(f"SHOW room={room} worker={WORKER}", shown if room in rooms else "ERR not_booked")
 
 
+def check_slept_nights(booking, first, old, new):
+    """All 101 stays have been slept, and only the last would move."""
+    today = f"today={date(201)}"
+    expect_timed(f"REPLAN {booking} {today}", f"PLAN room={first} {changes(0, old)}")
+    moved = changes(0, old[:-1] + new[:1])
+    expect_timed(f"AMEND {booking} {moved} {today}", f"ERR slept date={date(200)}")
+    expect(f"CANCEL {booking} {today}", f"ERR slept date={date(0)}")
+
+
 def check_purge_of_most_rooms(first, old, new):
     """Two bookings go and all the others stay, which leaves the most to save."""
     other = f"room={first} worker={'x' * 40}"
@@ -122,6 +131,7 @@ try:
     booking = f"room={first} worker={WORKER}"
     expect_timed(f"BOOK {booking} {largest_roster(0)} {changes(0, old)}", "OK")
     expect_timed(f"REPLAN {booking}", f"PLAN room={first} {changes(0, old)}")
+    check_slept_nights(booking, first, old, new)
     expect_timed(f"AMEND {booking} {changes(0, new)}", "OK")
     expect(f"AMEND {booking} {changes(0, ['R'] * 4_900)}", "ERR full changes")
 

@@ -109,6 +109,16 @@ def check_plans():
     expect(f"CANCEL room={ROOMS[0]} worker=bob", "OK")
 
 
+def check_slept_nights():
+    """The roster with the most stays has been slept to its end, and would lose its last night."""
+    booking = f"room={ROOMS[0]} worker=ann today={date(3_660)}"
+    began = time.monotonic()
+    expect(f"AMEND {booking} end={date(3_657)}", f"ERR slept date={date(3_658)}")
+    print(f"comparing the most slept nights took {time.monotonic() - began:.2f} s")
+    expect(f"REPLAN {booking} end={date(3_657)}", f"ERR slept date={date(3_658)}")
+    expect(f"AMEND {booking} end={date(3_659)}", "OK")
+
+
 def check_time_limit(server):
     """Suspends the server in the middle of a search, to use up the search's 30 s."""
     for seconds, expected in [(10, f"FREE count={BUSY} "), (31, "ERR busy")]:
@@ -180,6 +190,7 @@ try:
     check_strangers()
     check_full_camp()
     check_plans()
+    check_slept_nights()
     if BUSY == len(ROOMS):
         check_time_limit(server)
     check_full_room()
