@@ -128,6 +128,8 @@ proof fn no_way_changes_later(planner: Planner, changes: [Change], other: Bookin
 
   if count > 0 {
     no_way_changes_later(planner, changes, other, count - 1)
+
+    // The room that the other way has by then misses a stay up to the plan's next change.
     room = if count == 1 { other.first_room } else { other.changes[count - 2].room }
     prove any stay in planner.stays {
       since(changes, count - 1) <= stay.first <= changes[count - 1].from

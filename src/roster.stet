@@ -253,7 +253,6 @@ pub fn Roster.next_night(self, from: Int) -> Day? {
   var day = from
   loop {
     decreases @contract.end - day
-    invariant from <= day
 
     // Every night of the cycle that was skipped is one that an exception takes out.
     invariant every other: Day {
