@@ -82,7 +82,7 @@ A ROSTER is `cycle=ON/OFF start=DATE end=DATE [EXCEPTION…]`. The first trip be
 **To book a partial fit,** send BOOK the same roster, cut short at `through`. It then holds exactly
 the roster's nights up to that date.
 1. If `end` is after `through`, make it `through`. Keep any leave as it is.
-2. Shorten each `extra` and `move` to its nights up to `through`. Leave out an `extra` that has none.
+2. Shorten each `extra` and `move` to its nights up to `through`. Leave out an `extra` with none.
 3. If a move's TRIP is after `through`, send its nights as an `extra`, or nothing if it has none.
 4. Keep any other move that has no nights left, or its trip's usual nights come back. Give it just
    the roster's first night, which the worker has anyway.
@@ -134,12 +134,12 @@ So give each new command an ID that the terminal has never used, or it gets an o
 `ERR id_reused`. A terminal's tokens share their IDs, and a repeat is still known after its terminal
 is renamed in TOKENS. For that, the data has each token's SHA-256, but never the token.
 
-**Send `today=DATE` with AMEND, REPLAN and CANCEL.** The booking's nights before that date then count
-as slept. A command that would otherwise succeed, but would drop such a night or move it to another
-room, gets `ERR slept date=NIGHT` with the earliest one. REPLAN says the same in place of a plan that
-would. Without the field nothing protects those nights, and the cleaning after them goes when they
-do, so a room that was just slept in can be offered at once. Leave it out only to correct a mistake
-or to cancel a no-show. If you get `ERR slept`:
+**Send `today=DATE` with AMEND, REPLAN and CANCEL.** The booking's nights before that date then
+count as slept. A command that would otherwise succeed, but would drop such a night or move it to
+another room, gets `ERR slept date=NIGHT` with the earliest one. REPLAN says the same in place of a
+plan that would. Without the field nothing protects those nights, and the cleaning after them goes
+when they do, so a room that was just slept in can be offered at once. Leave it out only to correct
+a mistake or to cancel a no-show. If you get `ERR slept`:
 - For a worker who's leaving, end the contract with AMEND in place of CANCEL. Give the last night
   that was slept as `end`, and cut any exceptions short at that night, as for a partial fit.
 - For one who's staying on where the room isn't free, leave the booking as it is, and book the
@@ -202,7 +202,8 @@ has, and `is_room_on` which room a booking gives for each.
 
 **Slept nights** (booking.stet, commands.stet)
 - After an AMEND or a CANCEL with `today`, every night before that date is still held for the same
-  worker in the same room. The night that's found for `ERR slept` is the earliest that would be lost.
+  worker in the same room. The night that's found for `ERR slept` is the earliest that would be
+  lost. Writing it into the reply is only tested.
 
 **Rosters** (roster.stet)
 - A night that no exception touches follows the cycle from its starting date. An amendment changes
@@ -212,14 +213,14 @@ has, and `is_room_on` which room a booking gives for each.
   names a trip of the contract.
 
 **Commands** (commands.stet, state.stet, room.stet)
-- A new command gets `OK` exactly if it fits all of its rooms and the quotas, and loses no slept
-  night. It has then had its whole effect on each of those rooms, and none on any other. A refused
-  one changes no room.
+- A new command gets `OK` exactly if it fits all of its rooms and the quotas, loses no slept night,
+  and isn't a PURGE that's too far in the future. It has then had its whole effect on each of those
+  rooms, and none on any other. A refused one changes no room.
 - A clash that refuses a booking, an amendment or a longer cleaning time is real, and is the
   earliest in any of its rooms. Writing it into the `ERR clash` is only tested.
 - A repeat of a command that's remembered changes nothing, and gets the first reply, whatever its
   terminal is called by then. One with an ID that another of the terminal's tokens has used changes
-  no room. Finding which tokens are a terminal's is only tested.
+  no room. Reading which tokens are a terminal's from TOKENS is only tested.
 - A command is answered only once it has been saved, or else gets `ERR down`. It's remembered under
   the hash of its token (talk.stet).
 
@@ -285,7 +286,9 @@ added later has to keep them too.
 
 Rosters, clashes and searches are also compared with a slow model that marks a calendar day by day
 (model.tests), and the whole server with a plain one (desk.tests), through late copies and power
-failures. test/run.py fills a camp through the built server, and floods it with searches.
-slow/worst_search.sh times the 1/1 searches above, and checks FIND's limit of 30 s. test/changes.py
-moves a booking between 201 rooms and runs the largest purges, and slow/worst_change.sh does so with
-all of the rooms full.
+failures. Repeats are tried through restarts that rename, merge and split terminals (main.tests).
+
+test/run.py fills a camp through the built server, and floods it with searches. slow/worst_search.sh
+times the 1/1 searches above, and checks FIND's limit of 30 s. test/changes.py moves a booking
+between 201 rooms and runs the largest purges, and slow/worst_change.sh does so with all of the
+rooms full.

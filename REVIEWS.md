@@ -1,4 +1,5 @@
 # Reviews
+Items 1, 2, 7, 9, 13 and 15 below have since been settled. README.md and NOTES.md have the rules.
 
 ## 2027-01-09, at 1fdba78
 **No bug found.** Everything below was tried on the built server.
