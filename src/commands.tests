@@ -215,3 +215,33 @@ test "a slept night is found however long the stay, and any other refusal comes 
     ("CANCEL room=A worker=ann today=0000-01-01", "OK"),
   ])
 }
+
+test "the desk's date and a purge's aren't interchangeable" {
+  var state = camp_after([
+    "ROOM room=A wing=ordinary cleaning=0",
+    "BOOK room=A worker=ann shift=day cycle=1/0 start=2026-03-02 end=2026-03-08",
+  ])
+  expect_replies(edit state, [
+    ("PURGE room=A today=2026-03-09", "ERR missing before"),
+    ("PURGE room=A before=2026-03-09 today=2026-03-09", "ERR unknown_field"),
+    ("CANCEL room=A worker=ann before=2026-03-09", "ERR unknown_field"),
+    ("AMEND room=A worker=ann extra=2026-02-20..2026-02-21 today=9999-12-31", "OK"),
+    ("CANCEL room=A worker=ann today=2026-02-21", "ERR slept date=2026-02-20"),
+    ("CANCEL room=A worker=ann today=2026-02-20", "OK"),
+  ])
+}
+
+test "giving an extra night as the end lengthens the contract, and cutting the extra doesn't" {
+  var state = camp_after([
+    "ROOM room=A wing=ordinary cleaning=0",
+    "BOOK room=A worker=ann shift=day cycle=7/7 start=2027-03-01 end=2027-03-07 extra=2027-03-20..2027-03-26",
+  ])
+  amend = "AMEND room=A worker=ann today=2027-03-23"
+  find = "FIND shift=day cycle=1/0 start=2027-03-08 end=2027-03-19"
+  expect_replies(edit state, [
+    ("{amend} undo-extra=2027-03-20..2027-03-26 extra=2027-03-20..2027-03-22", "OK"),
+    (find, "FREE count=1 rooms=A"),
+    ("{amend} end=2027-03-22", "OK"),
+    (find, "PARTIAL room=A through=2027-03-14 clash=2027-03-15 with=ann"),
+  ])
+}

@@ -476,6 +476,25 @@ test "a repeat gets its first reply after its terminal is renamed" {
   })
 }
 
+test "a token that replaces another shares its ids, and keeps those it has used when it's renamed" {
+  with_server(() => {
+    book = "BOOK room=A worker=ann shift=day cycle=7/7 start=2027-03-01 end=2027-06-30"
+    cancel = "c1 CANCEL room=A worker=ann"
+    expect ask("desk", "r1 ROOM room=A wing=ordinary cleaning=0") == "r1 OK"
+    expect ask("desk", "r2 {book}") == "r2 OK"
+    expect ask("desk", cancel) == "c1 OK"
+    expect ask("desk", "r3 {book}") == "r3 OK"
+
+    start(["TOKENS=desk:{token_of("new")}"])
+    expect ask("new", cancel) == "c1 OK"
+    expect ask("new", "c1 REMOVE room=A") == "c1 ERR id_reused"
+
+    start(["TOKENS=reception:{token_of("new")}"])
+    expect ask("new", cancel) == "c1 OK"
+    expect ask("new", "q SHOW room=A") == "q OK wing=ordinary cleaning=0 workers=ann"
+  })
+}
+
 type TokenNumber = Int where 0 <= it <= 2
 type Post = desk | gate | reception
 

@@ -128,6 +128,43 @@ test "the earliest clash in any room is told, and the first name wins a tie" {
   ])
 }
 
+test "of several faults in a booking's rooms, the gravest is told" {
+  var state = camp_after([
+    "ROOM room=A wing=ordinary cleaning=0",
+    "ROOM room=B wing=ordinary cleaning=0",
+    "ROOM room=Q wing=quiet cleaning=0",
+    "BOOK room=A worker=bob shift=day cycle=1/0 start=2027-03-01 end=2027-03-02",
+    "BOOK room=B worker=ann shift=day cycle=1/0 start=2027-08-01 end=2027-08-02",
+  ])
+  book = "BOOK room=A worker=ann shift=day cycle=7/7 start=2027-03-01 end=2027-06-30"
+  expect_replies(edit state, [
+    ("{book} changes=2027-03-15:Q,2027-03-29:B,2027-04-13:Z", "ERR mid_stay date=2027-04-13"),
+    ("{book} changes=2027-03-15:Q,2027-03-29:B,2027-04-12:Z", "ERR no_such_room"),
+    ("{book} changes=2027-03-15:Q,2027-03-29:B", "ERR already_booked"),
+    ("{book} changes=2027-03-15:Q", "ERR wrong_wing"),
+    ("{book} changes=2027-03-15:A", "ERR clash date=2027-03-01 with=bob room=A"),
+    ("{book} changes=none", "ERR clash date=2027-03-01 with=bob"),
+  ])
+}
+
+test "a booking that's canceled or purged leaves nothing behind" {
+  roster = "shift=day cycle=7/7 start=2026-03-02 end=2026-04-05"
+  var state = camp_after([
+    "ROOM room=A wing=ordinary cleaning=0",
+    "ROOM room=B wing=ordinary cleaning=0",
+    "BOOK room=A worker=ann {roster} changes=2026-03-16:B",
+  ])
+  expect_replies(edit state, [
+    ("CANCEL room=B worker=ann", "OK"),
+    ("BOOK room=A worker=ann {roster}", "OK"),
+    ("SHOW room=A worker=ann", "OK {roster}"),
+    ("AMEND room=A worker=ann changes=2026-03-30:B", "OK"),
+    ("PURGE room=B before=2026-04-06", "OK removed=1"),
+    ("BOOK room=B worker=ann {roster} changes=2026-03-16:A", "OK"),
+    ("SHOW room=A worker=ann", "OK {roster} room=B changes=2026-03-16:A"),
+  ])
+}
+
 test "a booking counts once toward each room's quota" {
   var state = camp.camp_with_full_room()
   twice = "changes=2027-03-01:D1,2027-03-15:D2,2027-03-29:D1"
