@@ -19,8 +19,7 @@ pub spec fn is_acceptable(state: State, command: Command, server_date: Day) -> B
     :book(booking) => state.can_book(booking)
     :amend(name, worker, amendment, changes, today) => state.booking(name, worker) returns was
       and was.amended(amendment, changes) returns now
-      and state.without(was) returns rest
-      and rest.can_book(now)
+      and state.without(was).can_book(now)
       and was.keeps_slept_nights(now, today)
     :cancel(name, worker, today) =>
       state.booking(name, worker) returns was and was.keeps_slept_nights(none, today)
@@ -42,11 +41,10 @@ pub spec fn is_carried_out(command: Command, before: State, after: State) -> Boo
     :book(booking) => after.is_booked(before, booking)
     :amend(name, worker, amendment, changes, _) => before.booking(name, worker) returns was
       and was.amended(amendment, changes) returns now
-      and before.without(was) returns rest
-      and rest.is_canceled(before, was)
-      and after.is_booked(rest, now)
+      and before.without(was).are_canceled(before, [was])
+      and after.is_booked(before.without(was), now)
     :cancel(name, worker, _) =>
-      before.booking(name, worker) returns was and after.is_canceled(before, was)
+      before.booking(name, worker) returns was and after.are_canceled(before, [was])
     :purge(name, today) => after.is_purged(before, name, today)
   }
 }
@@ -78,8 +76,7 @@ pub spec fn first_clashes_at(state: State, command: Command, place: Name?, first
     :book(booking) => state.has_first_clash(booking, place, first)
     :amend(name, worker, amendment, changes, _) => state.booking(name, worker) returns was
       and was.amended(amendment, changes) returns now
-      and state.without(was) returns rest
-      and rest.has_first_clash(now, place, first)
+      and state.without(was).has_first_clash(now, place, first)
     :remove_room(_) | :cancel(_, _, _) | :purge(_, _) => false
   }
 }

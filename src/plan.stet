@@ -97,8 +97,7 @@ pub fn replan(state: State, was: Booking, amendment: Amendment, today: Day?) -> 
   // **A plan is accepted,** if it's sent back to this camp with the same amendment and date.
   claim if succeeds and state.is_valid() and state.has_booking(was) and result is :found(booking) {
     was.amended(amendment, booking.changes) returns now
-      and state.without(was) returns rest
-      and rest.can_book(now)
+      and state.without(was).can_book(now)
       and was.keeps_slept_nights(now, today)
       and booking.first_room == was.first_room
   }

@@ -140,12 +140,6 @@ pub spec fn Room.is_booked(self, was: Room, occupant: Occupant) -> Bool {
   @wing == was.wing and @cleaning == was.cleaning and @occupants == was.occupants + [occupant]
 }
 
-pub spec fn Room.is_canceled(self, was: Room, worker: Name) -> Bool {
-  @wing == was.wing and @cleaning == was.cleaning and any at, occupant in was.occupants {
-    occupant.worker == worker and @occupants == was.occupants.without(at)
-  }
-}
-
 // Whether that's the earliest day on which two occupants would clash, with this cleaning time.
 pub spec fn Room.would_first_overlap(self, cleaning: Int, first: Int) -> Bool {
   overlap_on(@occupants, cleaning, first) and every day: Int {
@@ -262,16 +256,7 @@ pub fn Room.book(edit self, take occupant: Occupant) {
   @occupants.push(occupant)
 }
 
-pub fn Room.cancel(edit self, worker: Name) {
-  claim succeeds == (old @occupants).any(occupant => occupant.worker == worker)
-  claim if fails { identical(self, old self) }
-  claim if succeeds { @is_canceled(old self, worker) }
-
-  at = @occupants.find_where(occupant => occupant.worker == worker) else fail Refusal.not_booked
-  _ = @occupants.remove(at)
-}
-
-pub fn Room.cancel_all(edit self, workers: [Name]) {
+pub fn Room.cancel(edit self, workers: [Name]) {
   claim @occupants == (old @occupants).filter(occupant => not workers.has(occupant.worker))
 
   @occupants.retain(occupant => not workers.has(occupant.worker))

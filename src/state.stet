@@ -1,5 +1,5 @@
 // The saved data.
-part purge
+part cancel, purge
 
 import server/saved_state
 import server/store
@@ -116,7 +116,7 @@ pub spec fn State.can_book(self, booking: Booking) -> Bool {
 
 // Each room that the booking names has taken its part, and no other room has changed.
 pub spec fn State.is_booked(self, was: State, booking: Booking) -> Bool {
-  @saves_changes_as(was, booking, booking) and every name: Name {
+  @has_saved_changes(was, booking) and every name: Name {
     if booking.names(name) {
       was.rooms.row(name) is some(before)
         and @rooms.row(name) is some(after)
@@ -127,26 +127,13 @@ pub spec fn State.is_booked(self, was: State, booking: Booking) -> Bool {
   }
 }
 
-// Each room that the booking names has let it go, and no other room has changed.
-pub spec fn State.is_canceled(self, was: State, booking: Booking) -> Bool {
-  @saves_changes_as(was, booking, none) and every name: Name {
-    if booking.names(name) {
-      was.rooms.row(name) is some(before)
-        and @rooms.row(name) is some(after)
-        and after.is_canceled(before, booking.worker)
-    } else {
-      identical(@rooms.row(name), was.rooms.row(name))
-    }
-  }
-}
-
-// If the booking has changes, `saved` is now its row in `with_changes`. No other row has changed.
-spec fn State.saves_changes_as(self, was: State, booking: Booking, saved: Booking?) -> Bool {
+// If the booking has changes, it now has a row in `with_changes`. No other row has changed.
+spec fn State.has_saved_changes(self, was: State, booking: Booking) -> Bool {
   every first_room: Name, worker: Name {
     if first_room == booking.first_room
         and worker == booking.worker
         and not booking.changes.is_empty() {
-      identical(@with_changes.row((first_room, worker)), saved)
+      identical(@with_changes.row((first_room, worker)), some(booking))
     } else {
       identical(@with_changes.row((first_room, worker)), was.with_changes.row((first_room, worker)))
     }
@@ -302,62 +289,6 @@ fn rank(refusal: Refusal) -> (Int, Int) {
     :wrong_wing => (2, 0)
     :clash(day, _) => (3, day)
     else => (4, 0)
-  }
-}
-
-// The camp as it would be if this booking of its own were canceled.
-pub fn State.without(self, booking: Booking) -> State {
-  claim if @holds(booking) { succeeds }
-  claim if succeeds {
-    result.is_canceled(self, booking) and identical(result.receipts, @receipts)
-  }
-
-  claim if @is_valid() and @has_booking(booking) { succeeds and result.is_valid() }
-  claim not fails Refusal.clash(_, _) and not fails Refusal.clash_in(_, _, _)
-
-  var rest = copy self
-  names = booking.rooms()
-  for at, name in names {
-    invariant every other: Name {
-      if not names[..at].has(other) { identical(rest.rooms.row(other), @rooms.row(other)) }
-    }
-
-    invariant every done in names[..at] {
-      @rooms.row(done) is some(before)
-        and rest.rooms.row(done) is some(after)
-        and after.is_canceled(before, booking.worker)
-        and if before.is_valid() { after.is_valid() }
-    }
-
-    rest.change_room(name, room => room.cancel(booking.worker))
-  }
-
-  if not booking.changes.is_empty() {
-    rest.with_changes.remove((booking.first_room, booking.worker))
-  }
-
-  proof canceling_keeps_the_rest_whole(self, rest, booking)
-  rest
-}
-
-proof fn canceling_keeps_the_rest_whole(was: State, now: State, canceled: Booking) {
-  claim if was.is_valid() and was.has_booking(canceled) and now.is_canceled(was, canceled) {
-    now.keeps_bookings_whole()
-  }
-
-  if was.is_valid() and was.has_booking(canceled) and now.is_canceled(was, canceled) {
-    prove every name: Name {
-      if was.rooms.row(name) is some(before) {
-        now.rooms.row(name) is some(after) and every occupant in before.occupants {
-          after.occupants.has(occupant)
-            or (canceled.names(name) and occupant == canceled.occupant_of(name))
-        }
-      }
-    }
-
-    prove every first_room: Name, worker: Name {
-      if now.with_changes.row((first_room, worker)) is some(booking) { now.holds(booking) }
-    }
   }
 }
 
