@@ -1,4 +1,7 @@
-// The requests that change the camp.
+// The requests that change the camp. Three dates come into them:
+// - `today` is the desk's date, which says which nights have been slept.
+// - `cutoff` is the date that PURGE gives as `before`.
+// - `server_date` comes from the server's clock, and only limits the cutoff.
 import ./dates { Day }
 import ./names { Name }
 import ./protocol { Command }
@@ -23,7 +26,7 @@ pub spec fn is_acceptable(state: State, command: Command, server_date: Day) -> B
       and was.keeps_slept_nights(now, today)
     :cancel(name, worker, today) =>
       state.booking(name, worker) returns was and was.keeps_slept_nights(none, today)
-    :purge(name, today) => today <= server_date + 1 and state.can_purge(name, today)
+    :purge(name, cutoff) => state.can_purge(name, cutoff, server_date)
   }
 }
 
@@ -45,7 +48,7 @@ pub spec fn is_carried_out(command: Command, before: State, after: State) -> Boo
       and after.is_booked(before.without(was), now)
     :cancel(name, worker, _) =>
       before.booking(name, worker) returns was and after.are_canceled(before, [was])
-    :purge(name, today) => after.is_purged(before, name, today)
+    :purge(name, cutoff) => after.is_purged(before, name, cutoff)
   }
 }
 
@@ -191,11 +194,7 @@ pub fn run(edit state: State, command: Command, server_date: Day) -> Text {
       was.check_slept_nights(none, today)
       state = state.without(was)
     }
-    :purge(name, today) => {
-      // The desk's time zone may be a day ahead of UTC.
-      if state.rooms.has(name) and today > server_date + 1 { fail Refusal.future(server_date) }
-      return "OK removed={state.purge(name, today)}"
-    }
+    :purge(name, cutoff) => return "OK removed={state.purge(name, cutoff, server_date)}"
   }
 
   "OK"

@@ -11,9 +11,10 @@ pub type Worker = ann | bob | cy
 pub type Switches = List<(SmallDay, Door)> where it.size <= 3
 
 // Generated contracts have all ended by the last of these days.
-pub const last_today = 85
+pub const last_date = 85
 
-pub type Today = Int where 0 <= it <= last_today
+// A purge's cutoff, or the server's date.
+pub type AnyDate = Int where 0 <= it <= last_date
 
 pub type Step =
   | set_up(Door, is_quiet: Bool, SmallCleaning)
@@ -22,7 +23,7 @@ pub type Step =
   // The booking gets this length, and these exceptions in place of its own.
   | amend(Door, Worker, length: SmallDay, wishes: [SampleException; 4], Switches?, today: SmallDay?)
   | cancel(Door, Worker, today: SmallDay?)
-  | purge(Door, Today)
+  | purge(Door, cutoff: AnyDate)
   | find(is_night: Bool, Sample)
   | plan(Worker, is_night: Bool, Sample)
   | replan(Door, Worker, length: SmallDay, wishes: [SampleException; 4], today: SmallDay?)
@@ -37,9 +38,13 @@ data Booking { door: Door, worker: Worker, sample: Sample, switches: List<(Int, 
 // A booking's nights in one room.
 data Guest { worker: Worker, nights: List<Bool> }
 
-pub type Desk { server_date: Today, rooms: Map<Door, Setup> = Map(), bookings: List<Booking> = [] }
+pub type Desk {
+  server_date: AnyDate,
+  rooms: Map<Door, Setup> = Map(),
+  bookings: List<Booking> = [],
+}
 
-pub fn Desk.new(server_date: Today = last_today) -> Desk { Desk { server_date } }
+pub fn Desk.new(server_date: AnyDate = last_date) -> Desk { Desk { server_date } }
 
 // ## Bookings
 
@@ -154,7 +159,7 @@ pub fn Desk.request(self, step: Step) -> Text {
     }
     :cancel(door, worker, today) =>
       "CANCEL room={door.name} worker={worker.name} {today_field(today)}"
-    :purge(door, today) => "PURGE room={door.name} before={date(today)}"
+    :purge(door, cutoff) => "PURGE room={door.name} before={date(cutoff)}"
     :find(is_night, sample) => "FIND {stay(is_night, sample)}"
     :plan(worker, is_night, sample) => "PLAN worker={worker.name} {stay(is_night, sample)}"
     :replan(door, worker, length, wishes, today) =>
@@ -196,7 +201,7 @@ pub fn Desk.take_step(edit self, step: Step) -> List<Text> {
       @amend(door, worker, length, wishes, switches, today),
     ]
     :cancel(door, worker, today) => [@cancel(door, worker, today)]
-    :purge(door, today) => [@purge(door, today)]
+    :purge(door, cutoff) => [@purge(door, cutoff)]
     :find(is_night, sample) => [@find(is_night, sample.nights())]
     :plan(worker, is_night, sample) => [@plan(worker, is_night, sample, none, none)]
     :replan(door, worker, length, wishes, today) => [@replan(door, worker, length, wishes, today)]
@@ -288,14 +293,15 @@ fn Desk.cancel(edit self, door: Door, worker: Worker, today: SmallDay?) -> Text 
   "OK"
 }
 
-fn Desk.purge(edit self, door: Door, today: Int) -> Text {
+fn Desk.purge(edit self, door: Door, cutoff: Int) -> Text {
   if not @rooms.has(door) { return "ERR no_such_room" }
-  if today - @server_date >= 2 { return "ERR future today={date(@server_date)}" }
+  if cutoff - @server_date >= 2 { return "ERR future today={date(@server_date)}" }
   kept = @bookings.filter(booking => {
     not booking.names(door)
-      or booking.sample.start + booking.sample.length >= today
+      or booking.sample.start + booking.sample.length >= cutoff
       or @rooms.any(
-        (other, room) => model.held_days(booking.nights_in(other), room.cleaning)[today..].has(true)
+        (other, room) => model.held_days(booking.nights_in(other), room.cleaning)[cutoff..]
+          .has(true)
       )
   })
 

@@ -33,7 +33,7 @@ pub type Command =
   | book(Booking)
   | amend(room: Name, worker: Name, amendment: Amendment, changes: Changes?, today: Day?)
   | cancel(room: Name, worker: Name, today: Day?)
-  | purge(room: Name, before: Day)
+  | purge(room: Name, cutoff: Day)
 
 pub fn parse(text: [u8]) -> Request {
   words = text.utf8_lossy().words().map(word => Text(word))

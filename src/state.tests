@@ -1,6 +1,6 @@
 // Bookings that use several rooms, and purges.
 import ./camp { camp_after, expect_replies, late_trip, send }
-import ./desk { Desk, Door, Step, Switches, Today, Worker }
+import ./desk { Desk, Door, Step, Switches, AnyDate, Worker }
 import ./model { Sample, SampleException, SmallCleaning, SmallDay }
 
 const ann = "shift=day cycle=7/7 start=2027-03-01 end=2027-04-04"
@@ -194,7 +194,7 @@ fn expect_model_agrees(
   cleanings: [SmallCleaning; 3],
   bookings: [(Door, Worker, Sample, Switches); 8],
   later: [Step],
-  server_date: Today = desk.last_today,
+  server_date: AnyDate = desk.last_date,
 ) {
   var steps = List.filled_by(3, i => Step.set_up(Door.all[i], false, cleanings[i]))
   for (door, worker, sample, switches) in bookings {
@@ -420,20 +420,20 @@ test "purging a room day after day agrees with the plain model" (
   cleanings: [SmallCleaning; 3],
   bookings: [(Door, Worker, Sample, Switches); 8],
   door: Door,
-  last: Today,
+  last: AnyDate,
 ) {
   expect_model_agrees(
     cleanings,
     bookings,
-    List.filled_by(last + 1, today => Step.purge(door, today)),
+    List.filled_by(last + 1, cutoff => Step.purge(door, cutoff)),
   )
 }
 
 test "a purge with any date agrees with the plain model, on any day" (
   bookings: [(Door, Worker, Sample, Switches); 8],
-  purges: List<(Door, Today)>,
-  server_date: Today,
+  purges: List<(Door, AnyDate)>,
+  server_date: AnyDate,
 ) {
-  steps = purges.map(((door, before)) => Step.purge(door, before))
+  steps = purges.map(((door, cutoff)) => Step.purge(door, cutoff))
   expect_model_agrees([0, 1, 2], bookings, steps, server_date)
 }
