@@ -117,7 +117,8 @@ pub fn Booking.amended(self, amendment: Amendment, changes: Changes?) -> Booking
       and result.changes == wanted
   }
 
-  claim not fails Refusal.clash(_, _) and not fails Refusal.clash_in(_, _, _)
+  // It looks at no room, so a clash that refuses an AMEND comes from State.book, and is real.
+  claim never fails Refusal.clash(_, _, _)
 
   Booking(@worker, @shift, @roster.amended(amendment), @first_room, changes else @changes)
 }

@@ -151,11 +151,7 @@ pub fn run(edit state: State, command: Command, server_date: Day) -> Text {
   }
 
   claim if fails { identical(state, old state) }
-  claim if (old state).is_valid() and fails Refusal.clash(day, worker) {
-    first_clashes_at(old state, command, none, Clash { day, worker })
-  }
-
-  claim if (old state).is_valid() and fails Refusal.clash_in(room, day, worker) {
+  claim if (old state).is_valid() and fails Refusal.clash(day, worker, room) {
     first_clashes_at(old state, command, room, Clash { day, worker })
   }
 

@@ -64,7 +64,7 @@ fn State.is_finished(self, booking: Booking, cutoff: Day) -> Bool {
 
 fn State.finished_bookings(self, name: Name, cutoff: Day) -> List<Booking> {
   claim succeeds == (@rooms.row(name) is not none)
-  claim not fails Refusal.clash(_, _) and not fails Refusal.clash_in(_, _, _)
+  claim if fails { fails Refusal.no_such_room }
   claim if succeeds { @lists_purged(result, name, cutoff) }
   claim if succeeds and @is_valid() {
     @rooms.row(name) is some(room)
@@ -100,9 +100,12 @@ pub fn State.purge(edit self, name: Name, cutoff: Day, server_date: Day) -> Int 
   claim succeeds == was.can_purge(name, cutoff, server_date)
   claim if succeeds { @is_purged(was, name, cutoff) }
   claim if fails { identical(self, was) }
+  claim if fails {
+    fails Refusal.no_such_room or fails Refusal.future(_) or fails Refusal.full(_)
+  }
+
   claim identical(@receipts, was.receipts)
   claim if was.is_valid() { @is_valid() }
-  claim not fails Refusal.clash(_, _) and not fails Refusal.clash_in(_, _, _)
   claim if succeeds and was.is_valid() { result == @bookings_lost(was, name) }
   claim every other: Name, occupant: Occupant, day: Int {
     if succeeds and was.is_valid() and day >= cutoff and was.is_needed_by(other, occupant, day) {

@@ -18,8 +18,7 @@ pub type Refusal =
   | not_booked
   | future(server_date: Day)  // A purge's date is too far ahead of the server's.
   | wrong_wing
-  | clash(day: Day, worker: Name)
-  | clash_in(room: Name, day: Day, worker: Name)  // For a booking that has changes.
+  | clash(day: Day, worker: Name, room: Name?)  // Only a booking with changes is told the room.
   | full(what: Text)  // The camp, a room, a roster, its changes or a purge would be over quota.
 
 pub fn Refusal.reply(self) -> Text {
@@ -41,8 +40,8 @@ pub fn Refusal.reply(self) -> Text {
     :not_booked => "ERR not_booked"
     :future(server_date) => "ERR future today={dates.text(server_date)}"
     :wrong_wing => "ERR wrong_wing"
-    :clash(day, worker) => "ERR clash date={dates.text(day)} with={worker}"
-    :clash_in(room, day, worker) => "ERR clash date={dates.text(day)} with={worker} room={room}"
+    :clash(day, worker, none) => "ERR clash date={dates.text(day)} with={worker}"
+    :clash(day, worker, some(room)) => "ERR clash date={dates.text(day)} with={worker} room={room}"
     :full(what) => "ERR full {what}"
   }
 }

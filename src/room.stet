@@ -196,9 +196,13 @@ pub fn Room.first_clash(self, nights: Nights) -> Clash? {
 pub fn Room.could_hold(self, worker: Name, shift: Shift) -> Bool {
   claim result == @is_open_to(worker, shift)
 
-  @wing.suits(shift)
-    and @occupants.size < max_occupants
-    and not @occupants.any(other => other.worker == worker)
+  @wing.suits(shift) and not @is_full() and not @has_worker(worker)
+}
+
+pub fn Room.is_full(self) -> Bool { @occupants.size >= max_occupants }
+
+pub fn Room.has_worker(self, worker: Name) -> Bool {
+  @occupants.any(occupant => occupant.worker == worker)
 }
 
 // For each stay, whether the room is free for it, with time to clean before and after. The stays
@@ -243,16 +247,10 @@ pub fn Room.fits_each(self, stays: [Span]) -> List<Bool> {
 }
 
 pub fn Room.book(edit self, take occupant: Occupant) {
-  claim succeeds == (old self).can_book(occupant)
-  claim @occupants == if succeeds { old @occupants + [occupant] } else { old @occupants }
-  claim if fails Refusal.clash(day, worker) {
-    @has_first_clash(occupant.nights(), Clash { day, worker })
-  }
+  // State.book checks all of a booking's rooms first, and comparing the nights again would be slow.
+  proved require @can_book(occupant)
+  claim @is_booked(old self, old occupant)
 
-  if @occupants.any(other => other.worker == occupant.worker) { fail Refusal.already_booked }
-  if not @wing.suits(occupant.shift) { fail Refusal.wrong_wing }
-  if @first_clash(occupant.nights()) is some(found) { fail Refusal.clash(found.day, found.worker) }
-  if @occupants.size >= max_occupants { fail Refusal.full("room") }
   @occupants.push(occupant)
 }
 
@@ -268,7 +266,9 @@ pub fn Room.set_up(edit self, wing: Wing, cleaning: CleaningDays) {
   claim @occupants == old @occupants
   claim if fails { identical(self, old self) }
   claim if succeeds { @wing == wing and @cleaning == cleaning }
-  claim if fails Refusal.clash(day, _) { @would_first_overlap(cleaning, day) }
+  claim if fails Refusal.clash(day, _, room) {
+    room is none and @would_first_overlap(cleaning, day)
+  }
 
   var changed = Room(wing, cleaning)
   var earliest: Clash? = none
@@ -289,7 +289,7 @@ pub fn Room.set_up(edit self, wing: Wing, cleaning: CleaningDays) {
     changed.occupants.push(occupant)
   }
 
-  if earliest is some(found) { fail Refusal.clash(found.day, found.worker) }
+  if earliest is some(found) { fail Refusal.clash(found.day, found.worker, none) }
   self = changed
 }
 

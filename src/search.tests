@@ -1,5 +1,6 @@
 import ./model { Sample, SmallCleaning }
-import ./room { Occupant, Wing }
+import ./booking { Booking }
+import ./room { Wing }
 import ./state { State }
 
 data SampleRoom { is_quiet: Bool, cleaning: SmallCleaning, applicants: [Sample; 3] }
@@ -11,13 +12,12 @@ fn fill(edit state: State, name: Name, sample: SampleRoom) -> List<Bool> {
   state.set_up_room(name, wing, sample.cleaning)
   var taken = List.filled(model.calendar_days, false)
   for i, applicant in sample.applicants {
-    occupant = Occupant { worker: "w{i}", shift, roster: applicant.roster() }
+    booking = Booking("w{i}", shift, applicant.roster(), name)
     nights = applicant.nights()
     if model.first_shared_day(nights, taken, sample.cleaning) is some(expected) {
-      expect state.change_room(name, room => room.book(occupant)) fails :clash(day, _)
-        and day == expected
+      expect state.book(booking) fails :clash(day, _, _) and day == expected
     } else {
-      state.change_room(name, room => room.book(occupant))
+      state.book(booking)
       for day, is_slept in nights { taken[day] = taken[day] or is_slept }
     }
   }
