@@ -5,7 +5,7 @@
 import ./dates { Day }
 import ./names { Name }
 import ./protocol { Command }
-import ./receipts { Sender }
+import ./receipts { Receipt, Sender }
 import ./refusal { Refusal }
 import ./room { Clash, Occupant }
 import ./state { State }
@@ -97,32 +97,29 @@ pub fn run_once(
 ) -> Text {
   spec was = old state
   spec key = (sender.token_hash, id)
-  spec is_new = not was.receipts.knows(key)
-    and not any other: Text { was.receipts.shares(sender, (other, id)) }
+  spec is_repeat = was.receipts.knows(key)
+  spec is_shared = not is_repeat and any owner: Text { was.receipts.shares(sender, owner, id) }
+  spec is_new = not is_repeat and not is_shared
 
-  // A repeat changes nothing, and gets the first reply, whatever its terminal is called now.
-  claim if was.receipts.knows(key) { identical(state, was) }
-  claim every reply: Text {
-    if was.receipts.holds(key, request, reply) { result == reply }
+  // **The token has used the id.** Nothing changes, and its own receipt answers, whatever its
+  // terminal is called now.
+  claim if is_repeat {
+    identical(state, was) and was.receipts.answers(key, request, result)
   }
 
-  // If it was another of the terminal's tokens that used the id, no room changes either.
-  claim if not is_new { state.has_same_camp(was) }
-  claim if not is_new and not was.receipts.knows(key) {
-    any other: Text {
-      was.receipts.shares(sender, (other, id))
-        and was.receipts.answers((other, id), request, result)
+  // **Only its terminal has.** No room changes, and one of the terminal's receipts answers.
+  claim if is_shared {
+    state.has_same_camp(was) and any owner: Text {
+      was.receipts.shares(sender, owner, id) and was.receipts.answers((owner, id), request, result)
     }
   }
 
-  // Whichever it was, the same datagram would now get the same reply.
-  claim if was.is_valid() { state.receipts.answers(key, request, result) }
-
-  // A new command gets OK exactly when it has been carried out, and its reply is remembered.
+  // **The id is new.** The command gets OK exactly if it's acceptable.
   claim if is_new and was.is_valid() {
     result.starts_with("OK") == is_acceptable(was, command, server_date)
   }
 
+  // An OK means that it has been carried out, and a refusal that no room has changed.
   claim if is_new {
     if result.starts_with("OK") {
       is_carried_out(command, was, state) and is_confirmation(result, command, was, state)
@@ -131,16 +128,29 @@ pub fn run_once(
     }
   }
 
+  // Either way the id now stands for this request, and will be the last to be forgotten.
   claim if is_new and was.is_valid() {
-    state.receipts.holds(key, request, result) and state.receipts.ends_with(key)
+    state.receipts.is_for(key, request) and state.receipts.ends_with(key)
   }
 
+  // **In all three cases,** the same datagram would now get the same reply, and the camp stays
+  // valid.
+  claim if was.is_valid() { state.receipts.answers(key, request, result) }
   claim if was.is_valid() { state.is_valid() }
 
-  if state.receipts.reply_to_repeat(sender, id, request) is some(reply) { return reply }
-  reply = run(edit state, command, server_date) catch refusal { refusal.reply() }
-  state.receipts.add(sender, id, request, reply)
-  reply
+  match state.receipts.earlier_use(sender, id) {
+    :by_token(receipt) => receipt.reply_to(request)
+    :by_terminal(receipt) => {
+      // This token gets a copy, since by the next start the two may be different terminals'.
+      state.receipts.add(sender, id, receipt)
+      receipt.reply_to(request)
+    }
+    :unused => {
+      reply = run(edit state, command, server_date) catch refusal { refusal.reply() }
+      state.receipts.add(sender, id, Receipt(request, reply))
+      reply
+    }
+  }
 }
 
 // A refusal is saved along with its receipt, so a command mustn't edit the State before it fails.

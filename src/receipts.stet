@@ -12,12 +12,13 @@ const max_receipts = 100_000
 // `names` gives the name of each listed token's terminal, by the token's hash.
 pub data Sender { token_hash: Text, terminal: Text, names: read Map<Text, Text> }
 
-// A token's hash, and the id that was sent with it.
+// A receipt's owner, and the id that was sent. The owner is a token's hash, or in data from before
+// receipts were kept by token, a terminal's name.
 pub type RequestKey = (Text, Name)
 
-// `terminal` is the name that the token had then. A receipt from before they were kept by token has
-// none, and has that name in its key, in place of a hash.
-data Receipt { request_hash: [u8; 32], reply: Text, terminal: Text? = none }
+// `terminal` is the name that the token had then. It's none in that older data.
+pub data Receipt { request_hash: [u8; 32], reply: Text, terminal: Text? = none }
+
 data Issued { key: RequestKey }
 data ReceiptIndexes { id: store.Index<Name> }
 
@@ -32,6 +33,13 @@ pub type Receipts {
 }
 
 pub Receipts is store.Tables
+
+pub fn Receipts.new() -> Receipts { Receipts {} }
+
+// Who has used an id before, if it was the sender's token or terminal.
+pub type EarlierUse = by_token(Receipt) | by_terminal(Receipt) | unused
+
+// ## What they mean
 
 // Each number that's in use belongs to a receipt of its own.
 pub spec fn Receipts.is_valid(self) -> Bool {
@@ -48,27 +56,23 @@ pub spec fn Receipts.is_valid(self) -> Bool {
 
 pub spec fn Receipts.knows(self, key: RequestKey) -> Bool { @by_key.row(key) is not none }
 
-pub spec fn Receipts.holds(self, key: RequestKey, request: [u8], reply: Str) -> Bool {
-  @by_key.row(key) is some(receipt)
-    and receipt.request_hash == sha256.sha256(request)
-    and receipt.reply == reply
+// That receipt was issued for that request.
+pub spec fn Receipts.is_for(self, key: RequestKey, request: [u8]) -> Bool {
+  @by_key.row(key) is some(receipt) and receipt.request_hash == sha256.sha256(request)
 }
 
+// That receipt gives its own request the first reply, and refuses any other.
 pub spec fn Receipts.answers(self, key: RequestKey, request: [u8], reply: Str) -> Bool {
   @by_key.row(key) is some(receipt)
-    and if receipt.request_hash == sha256.sha256(request) {
-      reply == receipt.reply
-    } else {
-      reply == "ERR id_reused"
-    }
+    and if @is_for(key, request) { reply == receipt.reply } else { reply == "ERR id_reused" }
 }
 
-// The receipt is one of the sender's terminal's. It goes with its token for as long as that's
-// listed, and otherwise with the name that it was saved under.
-pub spec fn Receipts.shares(self, sender: Sender, key: RequestKey) -> Bool {
-  @by_key.row(key) is some(receipt) and match sender.names.get(key.0) {
-    some(name) => name == sender.terminal
-    none => (receipt.terminal else key.0) == sender.terminal
+// That owner's receipt for the id is one of the sender's terminal's.
+pub spec fn Receipts.shares(self, sender: Sender, owner: Text, id: Name) -> Bool {
+  @by_key.row((owner, id)) is some(receipt) and match (sender.names.get(owner), receipt.terminal) {
+    (some(listed_as), _) => listed_as == sender.terminal
+    (none, some(saved_as)) => saved_as == sender.terminal
+    (none, none) => owner == sender.terminal
   }
 }
 
@@ -86,52 +90,59 @@ pub spec fn Receipts.keeps_last(self, count: Int, was: Receipts) -> Bool {
   }
 }
 
-pub fn Receipts.new() -> Receipts { Receipts {} }
+// ## Looking one up
 
-// Returns none if the id is new to both the token and its terminal.
-pub fn Receipts.reply_to_repeat(edit self, sender: Sender, id: Name, request: [u8]) -> Text? {
-  key = (sender.token_hash, id)
-  if @by_key.get(key) is some(own) { return own.reply_to(request) }
-  shared = try @shared_receipt(sender, id)
-
-  // This token gets a copy, since by the next start the two may be different terminals'.
-  @insert(key, Receipt { ..shared, terminal: sender.terminal }, max_receipts)
-  shared.reply_to(request)
-}
-
-fn Receipt.reply_to(self, request: [u8]) -> Text {
-  if @request_hash == sha256.sha256(request) { @reply } else { "ERR id_reused" }
+pub fn Receipts.earlier_use(self, sender: Sender, id: Name) -> EarlierUse {
+  if @by_key.get((sender.token_hash, id)) is some(own) { return :by_token(own) }
+  if @shared_receipt(sender, id) is some(shared) { :by_terminal(shared) } else { :unused }
 }
 
 fn Receipts.shared_receipt(self, sender: Sender, id: Name) -> Receipt? {
-  claim (result is none) == not any other: Text { @shares(sender, (other, id)) }
+  claim (result is none) == not any owner: Text { @shares(sender, owner, id) }
   claim if result is some(found) {
-    any other: Text {
-      @shares(sender, (other, id)) and identical(@by_key.row((other, id)), some(found))
+    any owner: Text {
+      @shares(sender, owner, id) and identical(@by_key.row((owner, id)), some(found))
     }
   }
 
   for row in @by_key.all_with_key(it => it.id, id) {
-    (key, receipt) = (row.key(), row.value())
-    if (sender.names.get(key.0) else receipt.terminal else key.0) == sender.terminal {
-      return receipt
-    }
+    (owner, _) = row.key()
+    if row.value().belongs_to_terminal(owner, sender) { return row.value() }
   }
 
   none
 }
 
-// The id has to be new to the token.
+fn Receipt.belongs_to_terminal(self, owner: Str, sender: Sender) -> Bool {
+  // It goes with its token, to whichever terminal has that now.
+  if sender.names.get(owner) is some(listed_as) { return listed_as == sender.terminal }
+
+  // If the token is no longer in TOKENS, it stays with the name that the token had.
+  if @terminal is some(saved_as) { return saved_as == sender.terminal }
+
+  // It's from the older data, so its owner is a terminal's name.
+  owner == sender.terminal
+}
+
+pub fn Receipt.reply_to(self, request: [u8]) -> Text {
+  if @request_hash == sha256.sha256(request) { @reply } else { "ERR id_reused" }
+}
+
+// ## Adding one
+
+pub fn Receipt.new(request: [u8], reply: Str) -> Receipt {
+  Receipt { request_hash: sha256.sha256(request), reply }
+}
+
+// Saves it as the token's own, so the id has to be new to the token.
 pub fn Receipts.add(
   edit self,
   sender: Sender,
   id: Name,
-  request: [u8],
-  reply: Str,
+  take receipt: Receipt,
   limit: Int = max_receipts,
 ) {
-  receipt = Receipt { request_hash: sha256.sha256(request), reply, terminal: sender.terminal }
-  @insert((sender.token_hash, id), receipt, limit)
+  @insert((sender.token_hash, id), Receipt { ..receipt, terminal: sender.terminal }, limit)
 }
 
 // This forgets the oldest receipt once there are more than `limit`.
