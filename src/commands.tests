@@ -1,28 +1,27 @@
-import ./camp { camp_after, expect_replies, send }
-
-const ann = "shift=day cycle=8/6 start=2027-03-01 end=2027-12-31"
+import ./camp { camp_after, eight_six, expect_replies, one_night, send }
 
 // These are the four nights of Ann's break that leave a day to clean on each side.
-const bob = "shift=day cycle=4/10 start=2027-03-10 end=2027-12-31"
+const between_trips = "shift=day cycle=4/10 start=2027-03-10 end=2027-12-31"
 
 fn camp_with_ann() -> State {
-  camp_after(["ROOM room=A1 wing=ordinary cleaning=1", "BOOK room=A1 worker=ann {ann}"])
+  camp_after(["ROOM room=A1 wing=ordinary cleaning=1", "BOOK room=A1 worker=ann {eight_six}"])
 }
 
 test "a booking is refused while it clashes, and accepted once the other is canceled" {
   var state = camp_with_ann()
-  expect send(edit state, "BOOK room=A1 worker=bob {bob}") == "OK"
-  expect send(edit state, "BOOK room=A1 worker=cy {bob}") == "ERR clash date=2027-03-10 with=bob"
+  expect send(edit state, "BOOK room=A1 worker=bob {between_trips}") == "OK"
+  expect send(edit state, "BOOK room=A1 worker=cy {between_trips}")
+    == "ERR clash date=2027-03-10 with=bob"
   expect send(edit state, "CANCEL room=A1 worker=bob") == "OK"
-  expect send(edit state, "BOOK room=A1 worker=cy {bob}") == "OK"
+  expect send(edit state, "BOOK room=A1 worker=cy {between_trips}") == "OK"
 }
 
 test "a command that doesn't suit the camp is told why" {
   var state = camp_with_ann()
   for (request, reply) in [
-    ("BOOK room=A2 worker=bob {bob}", "ERR no_such_room"),
-    ("BOOK room=A1 worker=ann {bob}", "ERR already_booked"),
-    ("BOOK room=A1 worker=bob {bob.replace("day", "night")}", "ERR wrong_wing"),
+    ("BOOK room=A2 worker=bob {between_trips}", "ERR no_such_room"),
+    ("BOOK room=A1 worker=ann {between_trips}", "ERR already_booked"),
+    ("BOOK room=A1 worker=bob {between_trips.replace("day", "night")}", "ERR wrong_wing"),
     ("CANCEL room=A1 worker=bob", "ERR not_booked"),
     ("ROOM room=A1 wing=quiet cleaning=1", "ERR wrong_wing"),
   ] {
@@ -110,12 +109,8 @@ test "only an empty room can be removed" {
 }
 
 test "a room and the camp each have a quota" {
-  var state = camp_after(["ROOM room=A1 wing=ordinary cleaning=0"])
-  for i in 0..=100 {
-    stay = "shift=day cycle=1/0 start={2100 + i}-01-01 end={2100 + i}-01-01"
-    expect send(edit state, "BOOK room=A1 worker=w{i} {stay}")
-      == if i < 100 { "OK" } else { "ERR full room" }
-  }
+  var state = camp_after(camp.full_room())
+  expect send(edit state, "BOOK room=D1 worker=w100 {one_night("2200-01-01")}") == "ERR full room"
 
   for i in 2..=10_000 { state.set_up_room("A{i}", :ordinary, 0) }
 
@@ -130,7 +125,7 @@ fn send_once(edit state: State, id: Name, request: Str) -> Text {
 
 test "a late copy isn't run while it's among the last 100,000 commands" {
   var state = camp_after(["ROOM room=A1 wing=ordinary cleaning=1"])
-  booking = "BOOK room=A1 worker=ann {ann}"
+  booking = "BOOK room=A1 worker=ann {eight_six}"
   expect send_once(edit state, "first", booking) == "OK"
   expect send_once(edit state, "second", "CANCEL room=A1 worker=ann") == "OK"
   for i in 3..=100_000 {
@@ -195,7 +190,7 @@ test "later stays can still move, and slept nights are kept through any of a boo
 test "a slept night is found however long the stay, and any other refusal comes first" {
   var state = camp_after([
     "ROOM room=A wing=ordinary cleaning=0",
-    "BOOK room=A worker=ann {ann} extra=0000-01-01..9999-12-29",
+    "BOOK room=A worker=ann {eight_six} extra=0000-01-01..9999-12-29",
     "BOOK room=A worker=bob shift=day cycle=1/0 start=9999-12-31 end=9999-12-31",
   ])
   undo = "room=A worker=ann undo-extra=0000-01-01..9999-12-29"

@@ -7,7 +7,7 @@ import server/scenarios {
   checkpoint, count_files_containing, count_writes_containing, move_clock, power_loss, start,
   start_command, send_sigterm, set_disk_fault, udp_connect_to, wait, write_bytes,
 }
-import ./camp
+import ./camp { eight_six, late_trip, rehoused, seven_seven }
 import ./desk { Desk, Step }
 import ./model { Sample }
 
@@ -87,11 +87,10 @@ test "a shutdown answers a write that has begun" {
 test "when two terminals book the same nights at once, only one succeeds" {
   with_server(() => {
     expect ask("desk", "r1 ROOM room=A1 wing=ordinary cleaning=1") == "r1 OK"
-    stay = "shift=day cycle=8/6 start=2027-03-01 end=2027-12-31"
     replies = simulate(only: [], () => {
       tasks.map(
         ["desk", "gate"],
-        terminal => ask(terminal, "r2 BOOK room=A1 worker={terminal} {stay}"),
+        terminal => ask(terminal, "r2 BOOK room=A1 worker={terminal} {eight_six}"),
       )
     })
 
@@ -100,7 +99,7 @@ test "when two terminals book the same nights at once, only one succeeds" {
   })
 }
 
-const book_ann = "BOOK room=A1 worker=ann shift=day cycle=8/6 start=2027-03-01 end=2027-12-31"
+const book_ann = "BOOK room=A1 worker=ann {eight_six}"
 
 fn with_room(scenario: fn()) {
   with_server(() => {
@@ -160,19 +159,14 @@ test "an id stands for one command of one terminal" {
 }
 
 test "a full room is still offered, and is booked with a new id once an old booking is canceled" {
-  with_room(() => {
-    for i in 0..100 {
-      night = "{2017 + i / 10}-01-{10 + 2 * (i % 10)}"
-      stay = "shift=day cycle=1/0 start={night} end={night}"
-      expect ask("desk", "b{i} BOOK room=A1 worker=w{i} {stay}") == "b{i} OK"
-    }
+  with_server(() => {
+    for i, request in camp.full_room() { expect ask("desk", "s{i} {request}") == "s{i} OK" }
 
-    expect ask("desk", "r1 FIND shift=day cycle=8/6 start=2027-03-01 end=2027-12-31")
-      == "r1 FREE count=1 rooms=A1"
-    expect ask("desk", "r2 {book_ann}") == "r2 ERR full room"
-    expect ask("desk", "r3 CANCEL room=A1 worker=w0") == "r3 OK"
-    expect ask("desk", "r2 {book_ann}") == "r2 ERR full room"
-    expect ask("desk", "r4 {book_ann}") == "r4 OK"
+    expect ask("desk", "r1 FIND {eight_six}") == "r1 FREE count=1 rooms=D1"
+    expect ask("desk", "r2 BOOK room=D1 worker=ann {eight_six}") == "r2 ERR full room"
+    expect ask("desk", "r3 CANCEL room=D1 worker=w0") == "r3 OK"
+    expect ask("desk", "r2 BOOK room=D1 worker=ann {eight_six}") == "r2 ERR full room"
+    expect ask("desk", "r4 BOOK room=D1 worker=ann {eight_six}") == "r4 OK"
   })
 }
 
@@ -227,18 +221,16 @@ test "a late trip is rehoused, and stays so after a restart" {
   with_server(() => {
     for i, request in camp.ann_and_bob { expect ask("desk", "s{i} {request}") == "s{i} OK" }
 
-    late = "room=A1 worker=ann {camp.late_trip}"
-    changes = "changes=2027-03-17:A2,2027-03-29:A1"
+    late = "room=A1 worker=ann {late_trip}"
     expect ask("desk", "r1 AMEND {late}") == "r1 ERR clash date=2027-03-23 with=bob"
-    expect ask("desk", "r2 REPLAN {late}") == "r2 PLAN room=A1 {changes}"
+    expect ask("desk", "r2 REPLAN {late}") == "r2 PLAN room=A1 {rehoused}"
     expect ask("desk", "r3 REPLAN {late} end=2027-02-01") == "r3 ERR bad end"
-    expect ask("desk", "r4 AMEND {late} {changes}") == "r4 OK"
+    expect ask("desk", "r4 AMEND {late} {rehoused}") == "r4 OK"
 
     power_loss()
     start([])
-    ann = "shift=day cycle=7/7 start=2027-03-01 end=2027-04-04"
     expect ask("desk", "r5 SHOW room=A2 worker=ann")
-      == "r5 OK {ann} {camp.late_trip} room=A1 {changes}"
+      == "r5 OK {seven_seven} {late_trip} room=A1 {rehoused}"
   })
 }
 
@@ -370,17 +362,10 @@ test "when two purges and an extension meet, the booking is either extended or c
   })
 }
 
-// Sends each request from the desk with an id of its own, and expects its reply.
-fn expect_replies(prefix: Str, exchanges: [(Str, Str)]) {
-  for i, (request, reply) in exchanges {
-    expect ask("desk", "{prefix}{i} {request}") == "{prefix}{i} {reply}"
-  }
-}
-
 test "a purge's date may be at most a day after the server's" {
   with_server(() => {
     set_clock(each("2027-01-09T00:00:00Z", "2027-01-09T23:55:00Z"))
-    expect_replies("r", [
+    for i, (request, reply) in [
       ("ROOM room=A wing=ordinary cleaning=0", "OK"),
       ("BOOK room=A worker=cy shift=day cycle=1/0 start=2027-01-01 end=2027-01-09", "OK"),
       ("BOOK room=A worker=ann shift=day cycle=1/0 start=2027-01-10 end=2027-12-31", "OK"),
@@ -389,7 +374,9 @@ test "a purge's date may be at most a day after the server's" {
       ("PURGE room=Z before=2072-01-09", "ERR no_such_room"),
       ("SHOW room=A", "OK wing=ordinary cleaning=0 workers=ann,cy"),
       ("PURGE room=A before=2027-01-10", "OK removed=1"),
-    ])
+    ] {
+      expect ask("desk", "r{i} {request}") == "r{i} {reply}"
+    }
   })
 }
 

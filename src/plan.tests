@@ -1,14 +1,14 @@
-import ./camp { camp_after, expect_replies, late_trip, send }
+import ./camp {
+  camp_after, expect_replies, four_trips_in_may, late_trip, rehoused, send, seven_seven,
+}
 import ./desk { Desk, Door, Step, Worker }
 import ./model { Sample, SampleException, SmallDay }
-
-const may = "shift=day cycle=2/5 start=2027-05-03 end=2027-05-25"
 
 test "a new worker gets the room that fits the most stays in a row, or is told why there's none" {
   var state = camp_after(camp.three_visitors)
   expect_replies(edit state, [
-    ("PLAN worker=dee {may}", "PLAN room=B2 changes=2027-05-17:B1"),
-    ("PLAN worker=x {may}", "PLAN room=B2 changes=2027-05-17:B3"),
+    ("PLAN worker=dee {four_trips_in_may}", "PLAN room=B2 changes=2027-05-17:B1"),
+    ("PLAN worker=x {four_trips_in_may}", "PLAN room=B2 changes=2027-05-17:B3"),
     (
       "PLAN worker=dee shift=day cycle=2/5 start=2027-05-10 end=2027-05-25",
       "PLAN room=B3 changes=none",
@@ -17,13 +17,13 @@ test "a new worker gets the room that fits the most stays in a row, or is told w
       "PLAN worker=dee shift=day cycle=1/0 start=2027-05-03 end=2027-05-18",
       "NOFIT nights=2027-05-03..2027-05-18",
     ),
-    ("PLAN worker=dee {may.replace("day", "night")}", "NONE"),
+    ("PLAN worker=dee {four_trips_in_may.replace("day", "night")}", "NONE"),
   ])
 }
 
 test "a roster with no nights gets the first room that could hold it" {
   var state = camp_after(camp.three_visitors)
-  away = "{may} leave=2027-01-01..2027-12-31"
+  away = "{four_trips_in_may} leave=2027-01-01..2027-12-31"
   expect_replies(edit state, [
     ("PLAN worker=dee {away}", "PLAN room=B1 changes=none"),
     ("PLAN worker=x {away}", "PLAN room=B2 changes=none"),
@@ -33,7 +33,7 @@ test "a roster with no nights gets the first room that could hold it" {
 
 test "a stay may run from the first date of the calendar to the last" {
   var state = camp_after(camp.three_visitors)
-  expect send(edit state, "PLAN worker=dee {may} extra=0000-01-01..9999-12-31")
+  expect send(edit state, "PLAN worker=dee {four_trips_in_may} extra=0000-01-01..9999-12-31")
     == "NOFIT nights=0000-01-01..9999-12-31"
 }
 
@@ -61,18 +61,16 @@ test "a plan may have 100 changes, and a stay that fits nowhere is told ahead of
 
 test "a full room is left out of a plan, though FIND offers it" {
   var state = camp.camp_with_full_room()
-  fay = "shift=day cycle=7/7 start=2027-03-01 end=2027-04-04"
   expect_replies(edit state, [
-    ("FIND {fay}", "FREE count=2 rooms=D1,D2"),
-    ("PLAN worker=fay {fay}", "PLAN room=D2 changes=none"),
+    ("FIND {seven_seven}", "FREE count=2 rooms=D1,D2"),
+    ("PLAN worker=fay {seven_seven}", "PLAN room=D2 changes=none"),
     ("REMOVE room=D2", "OK"),
-    ("PLAN worker=fay {fay}", "NONE"),
+    ("PLAN worker=fay {seven_seven}", "NONE"),
   ])
 }
 
 test "only the stay that no longer fits is rehoused, and nothing is reserved" {
   var state = camp_after(camp.ann_and_bob)
-  rehoused = "changes=2027-03-17:A2,2027-03-29:A1"
   expect_replies(edit state, [
     ("REPLAN room=A1 worker=ann", "PLAN room=A1 changes=none"),
     ("REPLAN room=A1 worker=ann {late_trip}", "PLAN room=A1 {rehoused}"),
@@ -118,7 +116,7 @@ test "a full room can still be used by a booking that it holds" {
     ("REPLAN room=D1 worker=w0 extra=2027-01-01..2027-01-01", "PLAN room=D1 changes=none"),
     ("REPLAN room=D1 worker=w0 extra=2026-01-15..2026-01-15", "PLAN room=D1 changes=2026-01-15:D2"),
     ("AMEND room=D1 worker=w0 changes=2026-12-01:D2", "OK"),
-    ("BOOK room=D2 worker=fay {may}", "OK"),
+    ("BOOK room=D2 worker=fay {four_trips_in_may}", "OK"),
     ("REPLAN room=D2 worker=w0 extra=2027-05-03..2027-05-03", "PLAN room=D1 changes=none"),
     ("REPLAN room=D2 worker=fay extra=2026-01-10..2026-01-10", "PLAN room=D2 changes=none"),
   ])
@@ -164,7 +162,7 @@ test "a booking's last night may come before or after its contract's end, or the
   var state = camp_after(camp.three_visitors)
   leave = exception.cut(' ').0
   expect_replies(edit state, [
-    ("BOOK room=B1 worker=dee {may} {exception}", "OK"),
+    ("BOOK room=B1 worker=dee {four_trips_in_may} {exception}", "OK"),
     ("REPLAN room=B1 worker=dee undo-{leave}", "PLAN room=B1 changes={changes}"),
   ])
 }

@@ -1,14 +1,9 @@
-import ./camp { camp_after, send }
+import ./camp { camp_after, one_night, send }
 import ./dates { Span }
 import ./model { Sample, SmallCleaning }
 import ./roster { Exception }
 
 const march = "shift=day cycle=8/6 start=2027-03-01 end=2027-03-31"
-
-// Someone sleeps in the room for just this one night.
-fn visit(room: Str, date: Str) -> Text {
-  "BOOK room={room} worker=visitor shift=day cycle=1/0 start={date} end={date}"
-}
 
 fn ordinary(room: Str, cleaning: Int = 1) -> Text {
   "ROOM room={room} wing=ordinary cleaning={cleaning}"
@@ -19,8 +14,8 @@ test "every room that fits throughout is offered" {
     ordinary("A3"),
     ordinary("A2"),
     ordinary("A1"),
-    visit("A1", "2027-03-10"),
-    visit("A2", "2027-03-09"),
+    "BOOK room=A1 worker=visitor {one_night("2027-03-10")}",
+    "BOOK room=A2 worker=visitor {one_night("2027-03-09")}",
   ])
   expect send(edit state, "FIND {march}") == "FREE count=2 rooms=A1,A3"
 }
@@ -39,19 +34,25 @@ test "if no room is free, the longest fit is offered, and the first name wins a 
     ordinary("A1"),
     ordinary("A2"),
     ordinary("A3"),
-    visit("A1", "2027-03-03"),
-    visit("A2", "2027-03-14"),
-    visit("A3", "2027-03-14"),
+    "BOOK room=A1 worker=visitor {one_night("2027-03-03")}",
+    "BOOK room=A2 worker=visitor {one_night("2027-03-14")}",
+    "BOOK room=A3 worker=visitor {one_night("2027-03-14")}",
   ])
   expect send(edit state, "FIND {march}")
     == "PARTIAL room=A2 through=2027-03-14 clash=2027-03-15 with=visitor"
 }
 
 test "a fit ends early enough to clean the room, so the latest clash isn't always the longest fit" {
-  var state = camp_after([ordinary("A1", cleaning: 3), visit("A1", "2027-03-20")])
+  var state = camp_after([
+    ordinary("A1", cleaning: 3),
+    "BOOK room=A1 worker=visitor {one_night("2027-03-20")}",
+  ])
   expect send(edit state, "FIND {march}")
     == "PARTIAL room=A1 through=2027-03-16 clash=2027-03-20 with=visitor"
-  for request in [ordinary("A2", cleaning: 0), visit("A2", "2027-03-19")] {
+  for request in [
+    ordinary("A2", cleaning: 0),
+    "BOOK room=A2 worker=visitor {one_night("2027-03-19")}",
+  ] {
     expect send(edit state, request) == "OK"
   }
 
@@ -60,7 +61,7 @@ test "a fit ends early enough to clean the room, so the latest clash isn't alway
 }
 
 test "a room that clashes from the first night fits through no date" {
-  var state = camp_after([ordinary("A1"), visit("A1", "2027-03-02")])
+  var state = camp_after([ordinary("A1"), "BOOK room=A1 worker=visitor {one_night("2027-03-02")}"])
   expect send(edit state, "FIND {march}")
     == "PARTIAL room=A1 through=none clash=2027-03-02 with=visitor"
 }
@@ -108,7 +109,7 @@ test "rooms and bookings can be looked up" {
   var state = camp_after([
     ordinary("A2", cleaning: 2),
     ordinary("A1"),
-    visit("A2", "2027-01-01"),
+    "BOOK room=A2 worker=visitor {one_night("2027-01-01")}",
     "BOOK room=A2 worker=ann {booking}",
   ])
   for (request, reply) in [
@@ -197,7 +198,10 @@ test "the advice books exactly the nights up to `through`, wherever any roster c
   nights = sample.nights()
   for taken, is_slept in nights {
     if not is_slept { continue }
-    var state = camp_after([ordinary("A", cleaning), visit("A", dates.text(taken))])
+    var state = camp_after([
+      ordinary("A", cleaning),
+      "BOOK room=A worker=visitor {one_night(dates.text(taken))}",
+    ])
     reply = send(edit state, find)
     fitting = nights[..max(taken - cleaning, 0)]
     if not fitting.has(true) {

@@ -1,11 +1,9 @@
 // Bookings that use several rooms, and purges.
-import ./camp { camp_after, expect_replies, late_trip, send }
+import ./camp {
+  camp_after, expect_replies, four_trips_in_may, late_trip, rehoused, send, seven_seven,
+}
 import ./desk { Desk, Door, Step, Switches, AnyDate, Worker }
 import ./model { Sample, SampleException, SmallCleaning, SmallDay }
-
-const ann = "shift=day cycle=7/7 start=2027-03-01 end=2027-04-04"
-const dee = "worker=dee shift=day cycle=2/5 start=2027-05-03 end=2027-05-25"
-const rehoused = "changes=2027-03-17:A2,2027-03-29:A1"
 
 fn camp_with_ann_rehoused() -> State {
   var state = camp_after(camp.ann_and_bob)
@@ -43,8 +41,8 @@ test "a refused amendment leaves the booking as it was, in both of its rooms" {
   ] {
     expect_replies(edit state, [
       ("AMEND room=A1 worker=ann {fields}", reply),
-      ("SHOW room=A1 worker=ann", "OK {ann} {late_trip} room=A1 {rehoused}"),
-      ("SHOW room=A2 worker=ann", "OK {ann} {late_trip} room=A1 {rehoused}"),
+      ("SHOW room=A1 worker=ann", "OK {seven_seven} {late_trip} room=A1 {rehoused}"),
+      ("SHOW room=A2 worker=ann", "OK {seven_seven} {late_trip} room=A1 {rehoused}"),
       ("SHOW room=A3 worker=ann", "ERR not_booked"),
     ])
   }
@@ -67,10 +65,10 @@ test "an amendment keeps the changes unless it gives others, and none leaves jus
     ("AMEND room=A2 worker=ann leave=2027-03-01..2027-03-02", "OK"),
     (
       "SHOW room=A2 worker=ann",
-      "OK {ann} {late_trip} leave=2027-03-01..2027-03-02 room=A1 {rehoused}",
+      "OK {seven_seven} {late_trip} leave=2027-03-01..2027-03-02 room=A1 {rehoused}",
     ),
     ("AMEND room=A2 worker=ann undo-{late_trip} changes=none", "OK"),
-    ("SHOW room=A1 worker=ann", "OK {ann} leave=2027-03-01..2027-03-02"),
+    ("SHOW room=A1 worker=ann", "OK {seven_seven} leave=2027-03-01..2027-03-02"),
     ("SHOW room=A2 worker=ann", "ERR not_booked"),
   ])
 }
@@ -78,10 +76,10 @@ test "an amendment keeps the changes unless it gives others, and none leaves jus
 test "a room holds a booking that has no nights there" {
   var state = camp_after(camp.ann_and_bob)
   expect_replies(edit state, [
-    ("BOOK room=A1 worker=cy {ann} changes=2020-01-01:A2,2030-01-01:A3", "OK"),
+    ("BOOK room=A1 worker=cy {seven_seven} changes=2020-01-01:A2,2030-01-01:A3", "OK"),
     ("SHOW room=A1", "OK wing=ordinary cleaning=1 workers=ann,bob,cy"),
     ("SHOW room=A3", "OK wing=ordinary cleaning=1 workers=cy"),
-    ("FIND {ann}", "FREE count=1 rooms=A3"),
+    ("FIND {seven_seven}", "FREE count=1 rooms=A3"),
     ("REMOVE room=A3", "ERR occupied"),
     ("ROOM room=A3 wing=quiet cleaning=1", "ERR wrong_wing"),
   ])
@@ -91,18 +89,21 @@ test "one worker's two bookings are told apart by their rooms" {
   var state = camp_with_ann_rehoused()
   expect_replies(edit state, [
     ("ROOM room=A4 wing=ordinary cleaning=1", "OK"),
-    ("BOOK room=A3 worker=ann {ann} changes=2027-03-15:A4", "OK"),
+    ("BOOK room=A3 worker=ann {seven_seven} changes=2027-03-15:A4", "OK"),
     ("AMEND room=A4 worker=ann changes=2027-03-29:A2", "ERR already_booked"),
     ("CANCEL room=A2 worker=ann", "OK"),
-    ("SHOW room=A4 worker=ann", "OK {ann} room=A3 changes=2027-03-15:A4"),
+    ("SHOW room=A4 worker=ann", "OK {seven_seven} room=A3 changes=2027-03-15:A4"),
   ])
 }
 
 test "a clash names its room, and cleaning follows the last night in that room" {
   var state = camp_after(camp.three_visitors)
   expect_replies(edit state, [
-    ("BOOK room=B1 {dee} changes=2027-05-10:B2", "ERR clash date=2027-05-17 with=y room=B2"),
-    ("BOOK room=B2 {dee} changes=2027-05-17:B1", "OK"),
+    (
+      "BOOK room=B1 worker=dee {four_trips_in_may} changes=2027-05-10:B2",
+      "ERR clash date=2027-05-17 with=y room=B2",
+    ),
+    ("BOOK room=B2 worker=dee {four_trips_in_may} changes=2027-05-17:B1", "OK"),
     ("ROOM room=B2 wing=ordinary cleaning=6", "ERR clash date=2027-05-17 with=y"),
     ("ROOM room=B2 wing=ordinary cleaning=5", "OK"),
   ])
@@ -111,18 +112,21 @@ test "a clash names its room, and cleaning follows the last night in that room" 
 test "the earliest clash in any room is told, and the first name wins a tie" {
   var state = camp_after(camp.three_visitors)
   expect_replies(edit state, [
-    ("BOOK room=B3 {dee} changes=2027-05-10:B1", "ERR clash date=2027-05-03 with=z room=B3"),
+    (
+      "BOOK room=B3 worker=dee {four_trips_in_may} changes=2027-05-10:B1",
+      "ERR clash date=2027-05-03 with=z room=B3",
+    ),
     ("ROOM room=B1 wing=ordinary cleaning=6", "OK"),
     ("ROOM room=B2 wing=ordinary cleaning=6", "OK"),
 
     // The cleaning after a stay in one room clashes on the day that the next stay does.
     (
-      "BOOK room=B2 {dee} leave=2027-05-03..2027-05-04 changes=2027-05-17:B1",
+      "BOOK room=B2 worker=dee {four_trips_in_may} leave=2027-05-03..2027-05-04 changes=2027-05-17:B1",
       "ERR clash date=2027-05-17 with=y room=B2",
     ),
     ("AMEND room=B1 worker=x extra=2027-05-17..2027-05-17", "OK"),
     (
-      "BOOK room=B2 {dee} leave=2027-05-03..2027-05-04 changes=2027-05-17:B1",
+      "BOOK room=B2 worker=dee {four_trips_in_may} leave=2027-05-03..2027-05-04 changes=2027-05-17:B1",
       "ERR clash date=2027-05-17 with=x room=B1",
     ),
   ])
@@ -169,15 +173,15 @@ test "a booking counts once toward each room's quota" {
   var state = camp.camp_with_full_room()
   twice = "changes=2027-03-01:D1,2027-03-15:D2,2027-03-29:D1"
   expect_replies(edit state, [
-    ("BOOK room=D2 worker=fay {ann} changes=2027-03-15:D1", "ERR full room"),
+    ("BOOK room=D2 worker=fay {seven_seven} changes=2027-03-15:D1", "ERR full room"),
     ("CANCEL room=D1 worker=w0", "OK"),
-    ("BOOK room=D2 worker=fay {ann} {twice}", "OK"),
+    ("BOOK room=D2 worker=fay {seven_seven} {twice}", "OK"),
     ("AMEND room=D2 worker=fay end=2027-05-01", "OK"),
     (
-      "BOOK room=D1 worker=gus {ann} changes=2027-03-01:D2",
+      "BOOK room=D1 worker=gus {seven_seven} changes=2027-03-01:D2",
       "ERR clash date=2027-03-15 with=fay room=D2",
     ),
-    ("BOOK room=D1 worker=gus {ann.replace("2027", "2028")}", "ERR full room"),
+    ("BOOK room=D1 worker=gus {seven_seven.replace("2027", "2028")}", "ERR full room"),
   ])
 }
 
@@ -235,15 +239,11 @@ test "the earliest slept night that a change would lose is the plain model's" (
 
 // ## Purging
 
-fn book(room: Str, worker: Str, roster: Str) -> Text {
-  "BOOK room={room} worker={worker} shift=day {roster}"
-}
-
 test "a contract that ends on a purge's date hasn't finished, even if its last nights are leave" {
   var state = camp_after([
     "ROOM room=B1 wing=ordinary cleaning=0",
-    book("B1", "dee", "cycle=1/0 start=2027-05-01 end=2027-05-10"),
-    book("B1", "eve", "cycle=1/0 start=2027-05-11 end=2027-05-31 leave=2027-05-15..2027-05-31"),
+    "BOOK room=B1 worker=dee shift=day cycle=1/0 start=2027-05-01 end=2027-05-10",
+    "BOOK room=B1 worker=eve shift=day cycle=1/0 start=2027-05-11 end=2027-05-31 leave=2027-05-15..2027-05-31",
   ])
   expect_replies(edit state, [
     ("PURGE room=B1 before=0000-01-01", "OK removed=0"),
@@ -256,14 +256,14 @@ test "a contract that ends on a purge's date hasn't finished, even if its last n
   ])
 }
 
-const fay = "cycle=7/7 start=2027-03-01 end=2027-04-04 changes=2027-03-15:C2,2027-03-29:C1"
+const second_trip_in_c2 = "{seven_seven} changes=2027-03-15:C2,2027-03-29:C1"
 
 test "a booking with changes is purged through any of its rooms, and goes from all of them" {
   var state = camp_after([
     "ROOM room=C1 wing=ordinary cleaning=1",
     "ROOM room=C2 wing=ordinary cleaning=1",
-    book("C1", "fay", fay),
-    book("C1", "gus", "cycle=1/0 start=2027-04-10 end=2027-04-12"),
+    "BOOK room=C1 worker=fay {second_trip_in_c2}",
+    "BOOK room=C1 worker=gus shift=day cycle=1/0 start=2027-04-10 end=2027-04-12",
   ])
   expect_replies(edit state, [
     ("PURGE room=C2 before=2027-05-01", "OK removed=1"),
@@ -277,9 +277,9 @@ test "a purge leaves a worker's other booking, even in a room that it clears of 
   var state = camp_after([
     "ROOM room=C1 wing=ordinary cleaning=1",
     "ROOM room=C2 wing=ordinary cleaning=1",
-    book("C1", "fay", fay),
-    book("C1", "gus", "cycle=1/0 start=2027-04-10 end=2027-04-12"),
-    book("C2", "gus", "cycle=1/0 start=2027-04-20 end=2027-04-22"),
+    "BOOK room=C1 worker=fay {second_trip_in_c2}",
+    "BOOK room=C1 worker=gus shift=day cycle=1/0 start=2027-04-10 end=2027-04-12",
+    "BOOK room=C2 worker=gus shift=day cycle=1/0 start=2027-04-20 end=2027-04-22",
   ])
   expect_replies(edit state, [
     ("PURGE room=C1 before=2027-05-01", "OK removed=2"),
@@ -288,16 +288,11 @@ test "a purge leaves a worker's other booking, even in a room that it clears of 
 }
 
 test "a purge makes space in a full room" {
-  var state = camp_after(["ROOM room=D1 wing=ordinary cleaning=0"])
-  for i in 0..100 {
-    night = days_into_2026(i)
-    expect send(edit state, book("D1", "w{i}", "cycle=1/0 start={night} end={night}")) == "OK"
-  }
-
+  var state = camp_after(camp.full_room())
   expect_replies(edit state, [
-    ("BOOK room=D1 worker=hal {ann}", "ERR full room"),
+    ("BOOK room=D1 worker=hal {seven_seven}", "ERR full room"),
     ("PURGE room=D1 before=2027-01-09", "OK removed=100"),
-    ("BOOK room=D1 worker=hal {ann}", "OK"),
+    ("BOOK room=D1 worker=hal {seven_seven}", "OK"),
   ])
 }
 
@@ -332,15 +327,11 @@ fn camp_with_kim_and_lee() -> State {
 
   expect_replies(edit state, [
     (
-      book("G000", "kim", "cycle=1/1 start=2026-01-01 end=2026-07-20 {nightly_changes(0, 1, 100)}"),
+      "BOOK room=G000 worker=kim shift=day cycle=1/1 start=2026-01-01 end=2026-07-20 {nightly_changes(0, 1, 100)}",
       "OK",
     ),
     (
-      book(
-        "G000",
-        "lee",
-        "cycle=1/1 start=2026-01-02 end=2026-07-21 {nightly_changes(1, 101, 100)}",
-      ),
+      "BOOK room=G000 worker=lee shift=day cycle=1/1 start=2026-01-02 end=2026-07-21 {nightly_changes(1, 101, 100)}",
       "OK",
     ),
   ])
@@ -375,13 +366,15 @@ test "a booking that a purge leaves doesn't count toward its 200 rooms" {
 
 test "a purge doesn't give away nights that come after the contract's end" {
   late = each("extra=2027-04-20..2027-04-26", "move=2027-03-29:2027-04-20..2027-04-26")
-  var state =
-    camp_after(["ROOM room=A1 wing=ordinary cleaning=0", "BOOK room=A1 worker=ann {ann} {late}"])
+  var state = camp_after([
+    "ROOM room=A1 wing=ordinary cleaning=0",
+    "BOOK room=A1 worker=ann {seven_seven} {late}",
+  ])
   expect_replies(edit state, [
     ("PURGE room=A1 before=2027-04-05", "OK removed=0"),
     ("PURGE room=A1 before=2027-04-26", "OK removed=0"),
     (
-      book("A1", "bob", "cycle=1/0 start=2027-04-26 end=2027-04-30"),
+      "BOOK room=A1 worker=bob shift=day cycle=1/0 start=2027-04-26 end=2027-04-30",
       "ERR clash date=2027-04-26 with=ann",
     ),
     ("PURGE room=A1 before=2027-04-27", "OK removed=1"),
@@ -389,12 +382,13 @@ test "a purge doesn't give away nights that come after the contract's end" {
 }
 
 test "a purge doesn't give away a room that's still being cleaned" {
-  var state = camp_after(["ROOM room=A1 wing=ordinary cleaning=2", "BOOK room=A1 worker=ann {ann}"])
+  var state =
+    camp_after(["ROOM room=A1 wing=ordinary cleaning=2", "BOOK room=A1 worker=ann {seven_seven}"])
   expect_replies(edit state, [
     ("PURGE room=A1 before=2027-04-05", "OK removed=0"),
     ("PURGE room=A1 before=2027-04-06", "OK removed=0"),
     (
-      book("A1", "bob", "cycle=1/0 start=2027-04-06 end=2027-04-30"),
+      "BOOK room=A1 worker=bob shift=day cycle=1/0 start=2027-04-06 end=2027-04-30",
       "ERR clash date=2027-04-06 with=ann",
     ),
     ("PURGE room=A1 before=2027-04-07", "OK removed=1"),
@@ -405,7 +399,7 @@ test "a purge waits for each room's own cleaning, after the last night in that r
   var state = camp_after([
     "ROOM room=C1 wing=ordinary cleaning=0",
     "ROOM room=C2 wing=ordinary cleaning=30",
-    book("C1", "fay", fay),
+    "BOOK room=C1 worker=fay {second_trip_in_c2}",
   ])
 
   // Her last night in C2 is 2027-03-21.

@@ -1,22 +1,20 @@
 import system { FakeDisk, FakeEnv }
 import server/saved_state
-import ./camp { from }
+import ./camp { eight_six, from }
 
 with Fs, Disk, FileInfo, FileControl = FakeDisk.new(), Env = FakeEnv.new()
 with saved_state.Store = database.open_in("data")
 
-const stay = "shift=day cycle=8/6 start=2027-03-01 end=2027-12-31"
-
 // Each kind of search, with its reply once Ann has A1 for the year before.
 const searches: List<(Text, Text)> = [
-  ("FIND {stay}", "FREE count=1 rooms=A1"),
-  ("PLAN worker=bob {stay}", "PLAN room=A1 changes=none"),
+  ("FIND {eight_six}", "FREE count=1 rooms=A1"),
+  ("PLAN worker=bob {eight_six}", "PLAN room=A1 changes=none"),
   ("REPLAN room=A1 worker=ann", "PLAN room=A1 changes=none"),
 ]
 
 fn set_up_camp() {
   expect answer(from("desk"), "s1", "ROOM room=A1 wing=ordinary cleaning=1") == "OK"
-  expect answer(from("desk"), "s2", "BOOK room=A1 worker=ann {stay.replace("2027", "2026")}")
+  expect answer(from("desk"), "s2", "BOOK room=A1 worker=ann {eight_six.replace("2027", "2026")}")
     == "OK"
 }
 
