@@ -4,10 +4,11 @@ import shlex
 import tasks
 import time
 import server/scenarios {
-  checkpoint, count_files_containing, count_writes_containing, move_clock, power_loss, start,
-  start_command, send_sigterm, set_disk_fault, udp_connect_to, wait, write_bytes,
+  checkpoint, count_files_containing, count_writes_containing, move_clock, power_loss, send_sigterm,
+  set_disk_fault, start, start_command, udp_connect_to, wait, write_bytes,
 }
 import ./camp { eight_six, late_trip, rehoused, seven_seven }
+import ./comparison { expect_camp_agrees, expect_step_agrees }
 import ./desk { Desk, Step }
 import ./model { Sample }
 
@@ -397,8 +398,10 @@ test "a repeat of a purge gets its first reply, whatever the clock says by then"
 type Event = step(Step) | late_copy(which: u8) | power_failure
 type Events = List<Event> where it.size <= 24
 
-// Exceptions may be shown in any order.
-fn words_of(reply: Str) -> Set<Text> { Set.of(reply.words().map(word => Text(word))) }
+// Returns the reply without its id.
+fn ask_with_id(terminal: Str, id: Str, request: Str) -> Text {
+  ask(terminal, "{id} {request}").strip_prefix("{id} ") else panic("a reply begins with its id")
+}
 
 test "the server agrees with a plain model, through late copies and power failures" (
   first_stays: [Sample; 6],
@@ -419,10 +422,9 @@ test "the server agrees with a plain model, through late copies and power failur
     for i, event in opening + events {
       match event {
         :step(step) => {
-          request = "r{i} {expected.request(step)}"
-          reply = ask("desk", request)
-          expect expected.take_step(step).map(right => "r{i} {right}").has(reply)
-          if not step.is_search() { commands.push((request, reply)) }
+          request = expected.request(step)
+          reply = expect_step_agrees(edit expected, step, sent => ask_with_id("desk", "r{i}", sent))
+          if not step.is_search() { commands.push(("r{i} {request}", "r{i} {reply}")) }
         }
         :late_copy(which) => {
           (request, reply) = commands[Int(which) % commands.size]
@@ -437,9 +439,7 @@ test "the server agrees with a plain model, through late copies and power failur
 
     power_loss()
     start([])
-    for (request, reply) in expected.lookups() {
-      expect words_of(ask("gate", "q {request}")) == words_of("q {reply}")
-    }
+    expect_camp_agrees(expected, request => ask_with_id("gate", "q", request))
   })
 }
 

@@ -1,7 +1,8 @@
 import ./camp {
   camp_after, expect_replies, four_trips_in_may, late_trip, rehoused, send, seven_seven,
 }
-import ./desk { Desk, Door, Step, Worker }
+import ./comparison { Comparison }
+import ./desk { Door, Step, Worker }
 import ./model { Sample, SampleException, SmallDay }
 
 test "a new worker gets the room that fits the most stays in a row, or is told why there's none" {
@@ -167,94 +168,74 @@ test "a booking's last night may come before or after its contract's end, or the
   ])
 }
 
-fn agreed_reply(edit state: State, edit expected: Desk, step: Step) -> Text {
-  reply = send(edit state, expected.request(step))
-  expect expected.take_step(step).has(reply)
-  reply
-}
-
 type Tiny = Int where 1 <= it <= 2
+type ShortCleaning = Int where 0 <= it <= 1
 
 const no_wishes = [SampleException { kind: :nothing, first: 0, length: 0 }; 4]
 
 // Ann and Bob come now and then, to the first so many rooms.
-fn set_up_visits(
-  edit state: State,
-  edit expected: Desk,
-  cleanings: [Bool; 3],
+fn camp_with_visits(
+  cleanings: [ShortCleaning; 3],
   visits: [(SmallDay, SmallDay)],
   rooms: Int,
-) {
-  for i, door in Door.all {
-    _ = agreed_reply(
-      edit state,
-      edit expected,
-      :set_up(door, false, if cleanings[i] { 1 } else { 0 }),
-    )
-  }
-
+) -> Comparison {
+  var both = Comparison([cleanings[0], cleanings[1], cleanings[2]])
   for i, (start, length) in visits {
     visitor = Sample { on: 1, off: 10, start, length, wishes: no_wishes }
-    _ = agreed_reply(
-      edit state,
-      edit expected,
-      :book(Door.all[i % rooms], Worker.all[i / rooms], false, visitor, []),
-    )
+    _ = both.take_step(:book(Door.all[i % rooms], Worker.all[i / rooms], false, visitor, []))
   }
+
+  both
 }
 
 // Cy's short trips run into the others' now and then, so that most plans have changes.
 test "a plan is the model's, has the fewest changes, and is accepted when it's sent back" (
-  cleanings: [Bool; 3],
+  cleanings: [ShortCleaning; 3],
   visits: [(SmallDay, SmallDay); 6],
   cycle: (Tiny, Tiny),
   wishes: [[SampleException; 4]; 3],
   today: SmallDay,
 ) {
-  var state = State.new(), expected = Desk.new()
-  set_up_visits(edit state, edit expected, cleanings, visits, rooms: 3)
+  var both = camp_with_visits(cleanings, visits, rooms: 3)
   sample = Sample { on: cycle.0, off: cycle.1, start: 0, length: 40, wishes: wishes[0] }
-  request = expected.request(:plan(:cy, false, sample))
-  reply = agreed_reply(edit state, edit expected, :plan(:cy, false, sample))
+  request = both.expected.request(:plan(:cy, false, sample))
+  reply = both.take_step(:plan(:cy, false, sample))
   fields = reply.strip_prefix("PLAN ")
-  expect fields.map(text => Int(text.count(":"))) == expected.fewest_changes(sample)
+  expect fields.map(text => Int(text.count(":"))) == both.expected.fewest_changes(sample)
   rooms = fields else return
-  expect send(edit state, "{request.replace("PLAN", "BOOK")} {rooms}") == "OK"
-  first_door = expected.book_plan(:cy, sample, rooms)
+  expect send(edit both.state, "{request.replace("PLAN", "BOOK")} {rooms}") == "OK"
+  first_door = both.expected.book_plan(:cy, sample, rooms)
 
   for later in wishes[1..] {
-    expect_replan_agrees(copy state, copy expected, :replan(first_door, :cy, 40, later, none))
-    expect_replan_agrees(copy state, copy expected, :replan(first_door, :cy, 40, later, today))
+    expect_replan_agrees(copy both, :replan(first_door, :cy, 40, later, none))
+    expect_replan_agrees(copy both, :replan(first_door, :cy, 40, later, today))
   }
 }
 
 // If there's a plan, AMEND has to accept it.
-fn expect_replan_agrees(take state: State, take expected: Desk, step: Step) {
-  amendment = expected.request(step).replace("REPLAN", "AMEND")
-  reply = agreed_reply(edit state, edit expected, step)
+fn expect_replan_agrees(take both: Comparison, step: Step) {
+  amendment = both.expected.request(step).replace("REPLAN", "AMEND")
+  reply = both.take_step(step)
   changes = reply.cut_text(" changes=").1 else return
-  expect send(edit state, "{amendment} changes={changes}") == "OK"
+  expect send(edit both.state, "{amendment} changes={changes}") == "OK"
 }
 
 test "while a room stands empty, no extension moves a worker more than once" (
-  cleanings: [Bool; 3],
+  cleanings: [ShortCleaning; 3],
   visits: [(SmallDay, SmallDay); 4],
   cycle: (Tiny, Tiny),
   length: SmallDay,
 ) {
-  var state = State.new(), expected = Desk.new()
-  set_up_visits(edit state, edit expected, cleanings, visits, rooms: 2)
+  var both = camp_with_visits(cleanings, visits, rooms: 2)
 
   // Cy has the longest contract up to that length that the first room can take.
   for shorter in reverse 0..=length {
     sample = Sample { on: cycle.0, off: cycle.1, start: 0, length: shorter, wishes: no_wishes }
-    if agreed_reply(edit state, edit expected, :book(:a, :cy, false, sample, [])) != "OK" {
-      continue
-    }
+    if both.take_step(:book(:a, :cy, false, sample, [])) != "OK" { continue }
 
     extension = Step.replan(:a, :cy, 40, no_wishes, none)
-    reply = send(edit state, expected.request(extension))
+    reply = send(edit both.state, both.expected.request(extension))
     expect reply.starts_with("PLAN ") and reply.count(":") <= 1
-    return expect_replan_agrees(state, expected, extension)
+    return expect_replan_agrees(both, extension)
   }
 }

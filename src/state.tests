@@ -2,8 +2,9 @@
 import ./camp {
   camp_after, expect_replies, four_trips_in_may, late_trip, rehoused, send, seven_seven,
 }
-import ./desk { Desk, Door, Step, Switches, AnyDate, Worker }
-import ./model { Sample, SampleException, SmallCleaning, SmallDay }
+import ./comparison { expect_run_agrees, Bookings }
+import ./desk { AnyDate, Door, Step, Switches }
+import ./model { SampleException, SmallCleaning, SmallDay }
 
 fn camp_with_ann_rehoused() -> State {
   var state = camp_after(camp.ann_and_bob)
@@ -185,42 +186,17 @@ test "a booking counts once toward each room's quota" {
   ])
 }
 
-// With no server, this tries many more steps than main.tests can.
 test "bookings with changes agree with the plain model" (
   cleanings: [SmallCleaning; 3],
-  bookings: [(Door, Worker, Sample, Switches); 8],
+  bookings: Bookings,
   later: List<Step>,
 ) {
-  expect_model_agrees(cleanings, bookings, later)
-}
-
-fn expect_model_agrees(
-  cleanings: [SmallCleaning; 3],
-  bookings: [(Door, Worker, Sample, Switches); 8],
-  later: [Step],
-  server_date: AnyDate = desk.last_date,
-) {
-  var steps = List.filled_by(3, i => Step.set_up(Door.all[i], false, cleanings[i]))
-  for (door, worker, sample, switches) in bookings {
-    steps.push(:book(door, worker, false, sample, switches))
-  }
-
-  var state = State.new(), expected = Desk.new(server_date)
-  steps.extend(later)
-  for step in steps {
-    reply = send(edit state, expected.request(step), server_date)
-    expect expected.take_step(step).has(reply)
-  }
-
-  for (request, reply) in expected.lookups() {
-    expect Set.of(send(edit state, request).words().map(word => Text(word)))
-      == Set.of(reply.words().map(word => Text(word)))
-  }
+  expect_run_agrees(cleanings, bookings, later)
 }
 
 // Steps that are drawn freely seldom change a booking that exists, so each of these does.
 test "the earliest slept night that a change would lose is the plain model's" (
-  bookings: [(Door, Worker, Sample, Switches); 8],
+  bookings: Bookings,
   length: SmallDay,
   wishes: [SampleException; 4],
   switches: Switches?,
@@ -234,7 +210,7 @@ test "the earliest slept night that a change would lose is the plain model's" (
     steps.push(:cancel(door, worker, today))
   }
 
-  expect_model_agrees([0, 1, 2], bookings, steps)
+  expect_run_agrees([0, 1, 2], bookings, steps)
 }
 
 // ## Purging
@@ -412,11 +388,11 @@ test "a purge waits for each room's own cleaning, after the last night in that r
 
 test "purging a room day after day agrees with the plain model" (
   cleanings: [SmallCleaning; 3],
-  bookings: [(Door, Worker, Sample, Switches); 8],
+  bookings: Bookings,
   door: Door,
   last: AnyDate,
 ) {
-  expect_model_agrees(
+  expect_run_agrees(
     cleanings,
     bookings,
     List.filled_by(last + 1, cutoff => Step.purge(door, cutoff)),
@@ -424,10 +400,10 @@ test "purging a room day after day agrees with the plain model" (
 }
 
 test "a purge with any date agrees with the plain model, on any day" (
-  bookings: [(Door, Worker, Sample, Switches); 8],
+  bookings: Bookings,
   purges: List<(Door, AnyDate)>,
   server_date: AnyDate,
 ) {
   steps = purges.map(((door, cutoff)) => Step.purge(door, cutoff))
-  expect_model_agrees([0, 1, 2], bookings, steps, server_date)
+  expect_run_agrees([0, 1, 2], bookings, steps, server_date)
 }
