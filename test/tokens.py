@@ -1,52 +1,13 @@
 #!/usr/bin/env python3
-"""Starts the built server with good and bad values of TOKENS, and looks at what it leaves on disk.
-
-The test runner starts this in an empty folder, and sets PROGRAM and PORT.
-"""
-import contextlib
-import os
+"""Starts the built server with good and bad values of TOKENS, and looks at its data folder."""
 import pathlib
-import socket
 import subprocess
 
-TOKEN = "0123456789abcdef"
-PORT = int(os.environ["PORT"])
+from harness import launched, send, serving
+
+SHORTEST = "0123456789abcdef"
 DATA = pathlib.Path("data")
 NO_ROOMS = "r1 OK count=0 rooms="
-
-
-@contextlib.contextmanager
-def launched(tokens):
-    command = [os.environ["PROGRAM"], "--listen", f"127.0.0.1:{PORT}"]
-    environment = {**os.environb, b"TOKENS": tokens.encode()}
-    server = subprocess.Popen(
-        command, env=environment, stdout=subprocess.PIPE, stderr=subprocess.PIPE, encoding="utf-8"
-    )
-    try:
-        yield server
-    finally:
-        server.kill()
-        server.wait()
-
-
-@contextlib.contextmanager
-def serving(tokens):
-    with launched(tokens) as server:
-        assert server.stdout.readline() == f"listening on 127.0.0.1:{PORT}\n", tokens[:100]
-        yield
-        server.terminate()
-        assert server.wait(30) == 0
-
-
-def send(datagram, timeout=30):
-    """Returns the reply, or None if there wasn't one."""
-    with socket.socket(socket.AF_INET, socket.SOCK_DGRAM) as terminal:
-        terminal.settimeout(timeout)
-        terminal.sendto(datagram.encode(), ("127.0.0.1", PORT))
-        try:
-            return terminal.recv(65_535).decode().rstrip("\n")
-        except socket.timeout:
-            return None
 
 
 def data_on_disk():
@@ -60,7 +21,7 @@ def data_on_disk():
 
 def expect_refused(tokens, hidden):
     before = data_on_disk()
-    with launched(tokens) as server:
+    with launched(tokens, stderr=subprocess.PIPE) as server:
         assert server.stdout.read(1) == "", f"it started with {tokens[:100]}"
         assert server.wait(30) == 2, tokens[:100]
         complaint = server.stderr.read()
@@ -75,31 +36,31 @@ def check_bad_tokens():
     expect_refused("desk:correct horse battery staple", hidden=["desk", "horse"])
     expect_refused('{"correct horse battery staple":"desk"}', hidden=["desk", "horse"])
     expect_refused('{"secret":"desk"}', hidden=["desk", "secret"])
-    expect_refused(f"desk:{TOKEN[:15]}", hidden=["desk", TOKEN[:15]])
-    expect_refused(f"{TOKEN}:desk", hidden=["desk", TOKEN])
+    expect_refused(f"desk:{SHORTEST[:15]}", hidden=["desk", SHORTEST[:15]])
+    expect_refused(f"{SHORTEST}:desk", hidden=["desk", SHORTEST])
 
 
 def check_good_tokens():
     for tokens, answered in [
-        (f"desk:{TOKEN}", [TOKEN]),
-        (f"front desk:{TOKEN},front desk:éééééééé", [TOKEN, "éééééééé"]),
-        (f'{{"{TOKEN}":"desk"}}', [TOKEN]),
+        (f"desk:{SHORTEST}", [SHORTEST]),
+        (f"front desk:{SHORTEST},front desk:éééééééé", [SHORTEST, "éééééééé"]),
+        (f'{{"{SHORTEST}":"desk"}}', [SHORTEST]),
     ]:
         with serving(tokens):
             for token in answered:
                 assert send(f"{token} r1 ROOMS") == NO_ROOMS, f"{token} of {tokens}"
 
     with serving("{}"):
-        assert send(f"{TOKEN} r1 ROOMS", timeout=0.5) is None
+        assert send(f"{SHORTEST} r1 ROOMS", timeout=0.5) is None
 
 
 def check_camp_is_kept():
-    with serving(f"desk:{TOKEN}"):
-        assert send(f"{TOKEN} r1 ROOM room=A1 wing=ordinary cleaning=1") == "r1 OK"
-    for tokens in [f"desk:{TOKEN},gate:short", f"gate:short,desk:{TOKEN}"]:
-        expect_refused(tokens, hidden=["desk", TOKEN, "gate", "short"])
-    with serving(f"desk:{TOKEN}"):
-        assert send(f"{TOKEN} r2 ROOMS") == "r2 OK count=1 rooms=A1"
+    with serving(f"desk:{SHORTEST}"):
+        assert send(f"{SHORTEST} r1 ROOM room=A1 wing=ordinary cleaning=1") == "r1 OK"
+    for tokens in [f"desk:{SHORTEST},gate:short", f"gate:short,desk:{SHORTEST}"]:
+        expect_refused(tokens, hidden=["desk", SHORTEST, "gate", "short"])
+    with serving(f"desk:{SHORTEST}"):
+        assert send(f"{SHORTEST} r2 ROOMS") == "r2 OK count=1 rooms=A1"
 
 
 def check_largest_settings():

@@ -1,66 +1,18 @@
 #!/usr/bin/env python3
-"""Runs the built server over real sockets, with a full camp and the largest requests.
-
-The test runner starts this in an empty folder, and sets PROGRAM and PORT.
-"""
-import datetime
-import itertools
+"""Runs the built server with a full camp, the slowest searches and the largest datagrams."""
 import os
 import signal
 import socket
-import subprocess
 import time
 from concurrent.futures import ThreadPoolExecutor
 
-TOKEN = "0123456789abcdef0123456789abcdef"
-PORT = int(os.environ["PORT"])
+from harness import TOKEN, ask, date, expect, expect_all_ok, expect_timed
+from harness import launched, serving, terminal
+
 ROOMS = [f"R{number:039}" for number in range(10_000)]
 
 # How many of the rooms get the slowest roster. slow/worst_search.sh makes it all of them.
 BUSY = int(os.environ.get("BUSY_ROOMS", 1_000))
-request_ids = itertools.count()
-
-
-def launch(port):
-    command = [os.environ["PROGRAM"], "--listen", f"127.0.0.1:{port}"]
-    environment = {**os.environ, "TOKENS": f"desk:{TOKEN}"}
-    return subprocess.Popen(command, env=environment, stdout=subprocess.PIPE)
-
-
-def start():
-    server = launch(PORT)
-    assert server.stdout.readline() == f"listening on 127.0.0.1:{PORT}\n".encode()
-    return server
-
-
-def ask(request, timeout=40):
-    request_id = next(request_ids)
-    with socket.socket(socket.AF_INET, socket.SOCK_DGRAM) as terminal:
-        terminal.settimeout(timeout)
-        terminal.connect(("127.0.0.1", PORT))
-        for _ in range(3):
-            terminal.send(f"{TOKEN} {request_id} {request}".encode())
-            try:
-                reply_id, reply = terminal.recv(65_535).decode().rstrip("\n").split(" ", 1)
-            except socket.timeout:
-                continue
-            assert reply_id == str(request_id)
-            return reply
-    raise AssertionError(f"no reply to {request[:100]}")
-
-
-def expect(request, expected):
-    reply = ask(request)
-    assert reply == expected, f"{request[:200]} gave {reply[:200]}"
-
-
-def expect_all_ok(requests):
-    with ThreadPoolExecutor(16) as pool:
-        list(pool.map(lambda request: expect(request, "OK"), requests))
-
-
-def date(day):
-    return datetime.date(2027, 1, 1) + datetime.timedelta(day)
 
 
 def every_other_night(first, leaves):
@@ -79,9 +31,8 @@ def check_full_camp():
 
     # This never clashes, so every trip in every busy room has to be compared.
     worker = every_other_night(1, leaves=100)
-    began = time.monotonic()
-    expect(f"FIND {worker}", f"FREE count={BUSY} rooms={','.join(ROOMS[:25])} next={ROOMS[24]}")
-    print(f"the slowest search took {time.monotonic() - began:.1f} s")
+    first_page = f"rooms={','.join(ROOMS[:25])} next={ROOMS[24]}"
+    expect_timed("the slowest search", f"FIND {worker}", f"FREE count={BUSY} {first_page}")
 
     late_clash = f"{every_other_night(1, leaves=99)} extra={date(3_658)}..{date(3_658)}"
     expect(
@@ -97,9 +48,8 @@ def check_plans():
 
     last = ROOMS[BUSY - 1]
     expect(f"AMEND room={last} worker=ann end={date(3_650)}", "OK")
-    began = time.monotonic()
-    expect(f"PLAN worker=bob {late_clash}", f"PLAN room={last} changes=none")
-    print(f"the slowest plan took {time.monotonic() - began:.1f} s")
+    planned = f"PLAN room={last} changes=none"
+    expect_timed("the slowest plan", f"PLAN worker=bob {late_clash}", planned)
 
     expect(f"BOOK room={ROOMS[0]} worker=bob {every_other_night(1, leaves=99)}", "OK")
     expect(
@@ -112,10 +62,9 @@ def check_plans():
 def check_slept_nights():
     """The roster with the most stays has been slept to its end, and would lose its last night."""
     booking = f"room={ROOMS[0]} worker=ann today={date(3_660)}"
-    began = time.monotonic()
-    expect(f"AMEND {booking} end={date(3_657)}", f"ERR slept date={date(3_658)}")
-    print(f"comparing the most slept nights took {time.monotonic() - began:.2f} s")
-    expect(f"REPLAN {booking} end={date(3_657)}", f"ERR slept date={date(3_658)}")
+    slept = f"ERR slept date={date(3_658)}"
+    expect_timed("comparing the most slept nights", f"AMEND {booking} end={date(3_657)}", slept)
+    expect(f"REPLAN {booking} end={date(3_657)}", slept)
     expect(f"AMEND {booking} end={date(3_659)}", "OK")
 
 
@@ -158,9 +107,9 @@ def check_largest_datagrams():
 def check_flood_of_searches():
     """One terminal keeps resending a slow search. This leaves the server busy for up to 30 s."""
     search = f"{TOKEN} again FIND {every_other_night(1, leaves=100)}".encode()
-    with socket.socket(socket.AF_INET, socket.SOCK_DGRAM) as impatient:
+    with terminal(timeout=3) as impatient:
         for _ in range(700):
-            impatient.sendto(search, ("127.0.0.1", PORT))
+            impatient.send(search)
             time.sleep(0.002)
 
     for request, expected in [
@@ -168,14 +117,11 @@ def check_flood_of_searches():
         (f"SHOW room={ROOMS[2]}", "OK wing=ordinary cleaning=0 workers="),
         (f"ROOMS after={ROOMS[-2]}", f"OK count={len(ROOMS)} rooms={ROOMS[-1]}"),
     ]:
-        reply = ask(request, timeout=3)
-        assert reply == expected, f"{request} gave {reply}"
+        expect(request, expected, timeout=3, tries=3)
 
 
 def check_strangers():
-    with socket.socket(socket.AF_INET, socket.SOCK_DGRAM) as stranger:
-        stranger.settimeout(0.5)
-        stranger.connect(("127.0.0.1", PORT))
+    with terminal(timeout=0.5) as stranger:
         for datagram in [b"", b"\xff" * 65_507, f"{TOKEN[:-1]} 1 ROOMS".encode()]:
             stranger.send(datagram)
         expect("SHOW room=none", "ERR no_such_room")
@@ -185,8 +131,12 @@ def check_strangers():
             pass
 
 
-server = start()
-try:
+def check_second_server():
+    with launched(port=0) as second:
+        assert second.wait(30) == 3, "a second server mustn't open the same data"
+
+
+with serving(ends_in_crash=True) as server:
     check_strangers()
     check_full_camp()
     check_plans()
@@ -195,15 +145,8 @@ try:
         check_time_limit(server)
     check_full_room()
     check_largest_datagrams()
-    assert launch(0).wait(30) == 3, "a second server mustn't open the same data"
+    check_second_server()
     check_flood_of_searches()
 
-    server.kill()
-    server.wait()
-    server = start()
+with serving():
     expect(f"SHOW room={ROOMS[0]} worker=ann", f"OK {every_other_night(0, leaves=100)}")
-
-    server.terminate()
-    assert server.wait(30) == 0, "it should stop cleanly on SIGTERM"
-finally:
-    server.kill()
