@@ -1,7 +1,7 @@
+import ./advice
 import ./camp { camp_after, one_night, send }
 import ./dates { Span }
 import ./model { Sample, SmallCleaning }
-import ./roster { Exception }
 
 const march = "shift=day cycle=8/6 start=2027-03-01 end=2027-03-31"
 
@@ -133,34 +133,12 @@ test "a roster that's shown reads back with the same nights" (sample: Sample) {
 
 // ## Booking a partial fit
 
-// Follows README.md's advice to the letter.
-fn cut_as_advised(whole: Roster, through: Day) -> Roster {
-  night = whole.first_night() else panic("some of it fits")
-  exceptions = whole.exceptions.filter_map(exception => match exception {
-    :leave(_) => exception
-    :extra(nights) => Exception.extra(try up_to(through, nights))
-    :move(trip, nights) if trip > through => Exception.extra(try up_to(through, nights))
-    :move(trip, nights) =>
-      Exception.move(trip, up_to(through, nights) else Span { first: night, last: night })
-  })
-
-  if through < whole.contract.start {
-    return Roster(Contract { on: 1, off: 0, start: night, end: night }, exceptions)
-  }
-
-  Roster(Contract { ..whole.contract, end: min(whole.contract.end, through) }, exceptions)
-}
-
-fn up_to(through: Day, nights: Span) -> Span? {
-  if nights.first <= through { Span { ..nights, last: min(nights.last, through) } } else { none }
-}
-
 // Books the worker in A for as long as a PARTIAL says, and returns the stays that A then holds.
 fn book_partial_fit(edit state: State, find: Str, reply: Str) -> List<Span> {
   :query(:find(_, whole, _)) = protocol.parse(find) else panic("it's a FIND")
   through = dates.parse(reply.trim_prefix("PARTIAL room=A through=").cut(' ').0)
     else panic("some of it fits")
-  cut = roster_fields(cut_as_advised(whole, through))
+  cut = roster_fields(advice.for_partial_fit(whole, through))
   expect send(edit state, "BOOK room=A worker=bob shift=day {cut}") == "OK"
   state.booking("A", "bob").roster.stays()
 }

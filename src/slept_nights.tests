@@ -1,8 +1,11 @@
 // AMEND, REPLAN and CANCEL with `today=`.
-import ./camp { camp_after, eight_six, expect_replies }
+import ./advice
+import ./booking { Booking }
+import ./camp { camp_after, eight_six, expect_replies, send }
 import ./comparison { expect_run_agrees, Bookings }
+import ./dates
 import ./desk { Step, Switches }
-import ./model { SampleException, SmallDay }
+import ./model { Sample, SampleException, SmallDay }
 
 test "a stay that has begun keeps its room and its cleaning, if the desk gives today's date" {
   var state = camp_after([
@@ -73,21 +76,6 @@ test "a slept night is found however long the stay, and any other refusal comes 
   ])
 }
 
-test "giving an extra night as the end lengthens the contract, and cutting the extra doesn't" {
-  var state = camp_after([
-    "ROOM room=A wing=ordinary cleaning=0",
-    "BOOK room=A worker=ann shift=day cycle=7/7 start=2027-03-01 end=2027-03-07 extra=2027-03-20..2027-03-26",
-  ])
-  amend = "AMEND room=A worker=ann today=2027-03-23"
-  find = "FIND shift=day cycle=1/0 start=2027-03-08 end=2027-03-19"
-  expect_replies(edit state, [
-    ("{amend} undo-extra=2027-03-20..2027-03-26 extra=2027-03-20..2027-03-22", "OK"),
-    (find, "FREE count=1 rooms=A"),
-    ("{amend} end=2027-03-22", "OK"),
-    (find, "PARTIAL room=A through=2027-03-14 clash=2027-03-15 with=ann"),
-  ])
-}
-
 // Steps that are drawn freely seldom change a booking that exists, so each of these does.
 test "the earliest slept night that a change would lose is the plain model's" (
   bookings: Bookings,
@@ -105,4 +93,51 @@ test "the earliest slept night that a change would lose is the plain model's" (
   }
 
   expect_run_agrees([0, 1, 2], bookings, steps)
+}
+
+// ## A worker who's leaving
+
+test "giving an extra night as the end lengthens the contract, and cutting the extra doesn't" {
+  var state = camp_after([
+    "ROOM room=A wing=ordinary cleaning=0",
+    "BOOK room=A worker=ann shift=day cycle=7/7 start=2027-03-01 end=2027-03-07 extra=2027-03-20..2027-03-26",
+  ])
+  amend = "AMEND room=A worker=ann today=2027-03-23"
+  find = "FIND shift=day cycle=1/0 start=2027-03-08 end=2027-03-19"
+  expect_replies(edit state, [
+    ("{amend} undo-extra=2027-03-20..2027-03-26 extra=2027-03-20..2027-03-22", "OK"),
+    (find, "FREE count=1 rooms=A"),
+    ("{amend} end=2027-03-22", "OK"),
+    (find, "PARTIAL room=A through=2027-03-14 clash=2027-03-15 with=ann"),
+  ])
+}
+
+test "the advice keeps exactly the nights up to the last, whichever of any roster's that is" (
+  sample: Sample,
+) {
+  nights = sample.nights()
+  for last, is_slept in nights {
+    if not is_slept { continue }
+    var state = camp_after(["ROOM room=A wing=ordinary cleaning=0"])
+    state.book(Booking("ann", :day, sample.roster(), "A"))
+    fields = advice.for_leaving(sample.roster(), last)
+    expect send(edit state, "AMEND room=A worker=ann {fields} today={dates.text(last + 1)}") == "OK"
+
+    held: List<(Int, Int)> =
+      state.booking("A", "ann").roster.stays().map(stay => (stay.first, stay.last))
+    expect held == model.stays(nights[..last + 1])
+  }
+}
+
+test "a worker who leaves before the contract starts is given its one remaining night as leave" {
+  var state = camp_after([
+    "ROOM room=A wing=ordinary cleaning=0",
+    "BOOK room=A worker=ann {eight_six} extra=2027-02-20..2027-02-26",
+  ])
+  amend = "AMEND room=A worker=ann undo-extra=2027-02-20..2027-02-26 extra=2027-02-20..2027-02-22"
+  expect_replies(edit state, [
+    ("{amend} end=2027-02-22 today=2027-02-23", "ERR bad end"),
+    ("{amend} end=2027-03-01 leave=2027-03-01..2027-03-01 today=2027-02-23", "OK"),
+    ("FIND shift=day cycle=1/0 start=2027-02-23 end=2027-12-31", "FREE count=1 rooms=A"),
+  ])
 }
