@@ -101,11 +101,14 @@ fn State.cancel(edit self, bookings: [Booking]) {
 fn workers_in(name: Name, bookings: [Booking]) -> List<Name> {
   claim every worker: Name { result.has(worker) == is_in(bookings, name, worker) }
 
-  bookings
-    .filter(
-      booking => booking.first_room == name or booking.changes.any(change => change.room == name)
-    )
-    .map(booking => booking.worker)
+  var workers = List<Name>()
+  for booking in bookings {
+    if booking.first_room == name or booking.changes.any(change => change.room == name) {
+      workers.push(booking.worker)
+    }
+  }
+
+  workers
 }
 
 // Each comes once, in order of name.
